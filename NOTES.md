@@ -1,0 +1,20 @@
+# Notes
+
+## Open questions for the owner
+1. **May an authorization's own prefix be unannounced?** Say that 10.0.0.0/24 and 10.0.1.0/24 are
+   announced, and 10.0.0.0/23 isn't. `10.0.0.0/23-24` would do for both, and SPEC.md's second rule,
+   read to the letter, allows it, since the /23 isn't more specific than itself. Its fourth rule
+   would then demand it. But a forged 10.0.0.0/23 would look valid, and RFC 9319 asks for
+   authorizations that admit only what's announced. So the answer here is no: two authorizations
+   are returned, and "smallest" means smallest among the sets that admit nothing unannounced.
+2. **Is a block inside the holdings if it takes several of them to fill it?** Here it is, as it
+   would be in a resource certificate: whoever holds both /24s of a /23 holds the /23.
+
+## Rules that must always hold
+1. Everything that I announce inside my holdings is covered by an authorization for its origin.
+2. No authorization makes a block look valid that I don't announce from that origin.
+3. No authorization reaches outside my holdings, even where that would save one.
+4. I'm told of every announcement that's left uncovered, and of no other.
+5. No smaller set keeps those rules, so no two authorizations could be replaced by one.
+6. One prefix covers another just when it's of the same family, is no longer, and has the same
+   leading bits.

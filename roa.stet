@@ -1,0 +1,4 @@
+// Computes the smallest set of route origin authorizations (ROAs) that covers what a network
+// announces, and nothing else.
+
+pub module
