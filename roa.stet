@@ -2,3 +2,13 @@
 // announces, and nothing else.
 
 pub module
+
+must be proved
+must only panic explicitly
+
+import ./prefix
+
+pub type Length = prefix.Length
+
+pub type Family = prefix.Family
+pub type Prefix = prefix.Prefix

@@ -1,0 +1,71 @@
+// Blocks of IPv4 and IPv6 addresses, and the bit logic that says when one covers another.
+
+import u128 { U128 }
+
+pub table Family | width: Length {
+  v4             | 32
+  v6             | 128
+}
+
+// A number of leading bits.
+pub type Length = Int where 0 <= it <= 128
+
+// The addresses of one family that share their first `length` bits. An IPv4 address is kept in the
+// top 32 bits of `address`, so that the same masks serve both families. The bits after the first
+// `length` are 0, so two prefixes are equal just when they're the same block.
+pub type Prefix {
+  pub readonly family: Family,
+  pub readonly address: U128,
+  pub readonly length: Length,
+} where length <= family.width and leading_bits(address, length) == address
+
+pub Prefix is Equal
+
+// Returns the block of this length that starts at `address`. It's none if the family has no such
+// length, or if the address has a bit set after it, as in 10.1.2.3/8. That's likely a slip, and
+// clearing the bits could take in far more than was meant.
+pub fn Prefix.new(family: Family, address: U128, length: Int) -> Prefix? {
+  claim if result is some(made) {
+    made.family == family and made.address == address and made.length == length
+  }
+
+  if not (0 <= length <= family.width) { return none }
+  if leading_bits(address, length) != address { return none }
+  Prefix { family, address, length }
+}
+
+// Keeps the first `count` bits of an address, and clears the rest.
+fn leading_bits(address: U128, count: Length) -> U128 {
+  address.bit_and(u128.max_value.shl(128 - count))
+}
+
+// Returns whether every address of `other` is in this block. A prefix covers itself.
+pub fn Prefix.covers(self, other: Prefix) -> Bool {
+  claim result
+    == (@family == other.family
+      and @length <= other.length
+      and start_alike(@address, other.address, @length))
+
+  proof mask_compares_bits(@address, other.address, @length)
+  @family == other.family
+    and @length <= other.length
+    and leading_bits(other.address, @length) == @address
+}
+
+// Compares the first `count` bits of two addresses, one bit at a time and with no mask.
+pub spec fn start_alike(a: U128, b: U128, count: Int) -> Bool {
+  every at in 0..128 {
+    if at < count { bit(a, at) == bit(b, at) }
+  }
+}
+
+// Bit 0 is the most significant.
+pub spec fn bit(address: U128, at: Int) -> Int {
+  require 0 <= at < 128
+
+  if at < 64 { (address.high >> (63 - at)) & 1 } else { (address.low >> (127 - at)) & 1 }
+}
+
+proof fn mask_compares_bits(a: U128, b: U128, count: Length) {
+  claim (leading_bits(a, count) == leading_bits(b, count)) == start_alike(a, b, count) by bits
+}

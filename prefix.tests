@@ -1,0 +1,38 @@
+fn v4(address: u32, length: Int) -> Prefix? {
+  Prefix.new(:v4, U128 { high: u64(address) << 32 }, length)
+}
+
+fn block(family: Family, address: U128, length: Length) -> Prefix {
+  Prefix { family, address: leading_bits(address, length), length }
+}
+
+test "a length has to suit the family, and the bits after it have to be clear" {
+  expect v4(0x0a00_0000, 8) is not none
+  expect v4(0xffff_ffff, 32) is not none
+  expect v4(0x0a01_0203, 8) is none
+  expect v4(0, each(-1, 33)) is none
+  expect Prefix.new(:v6, u128.max_value, 128) is not none
+  expect Prefix.new(:v6, u128.max_value, each(127, 129)) is none
+}
+
+test "a prefix never covers one of the other family" {
+  all_v4 = block(:v4, u128.zero, 0)
+  all_v6 = block(:v6, u128.zero, 0)
+  expect all_v4.covers(all_v4) and all_v6.covers(all_v6)
+  expect not all_v4.covers(all_v6) and not all_v6.covers(all_v4)
+}
+
+test "a prefix never covers a shorter one" {
+  expect block(:v4, u128.zero, 8).covers(block(:v4, u128.zero, 9))
+  expect not block(:v4, u128.zero, 9).covers(block(:v4, u128.zero, 8))
+}
+
+test "a flipped bit leaves a block just when it's one of the leading bits" {
+  address = U128 { high: 0x2001_0db8_85a3_1234, low: 0x8000_8a2e_0370_7335 }
+  for at in 0..128 {
+    flipped = block(:v6, address.bit_xor(U128 { low: 1 }.shl(127 - at)), 128)
+    for length in 0..=128 {
+      expect block(:v6, address, length).covers(flipped) == (at >= length)
+    }
+  }
+}
