@@ -1,5 +1,6 @@
 // Blocks of IPv4 and IPv6 addresses, and the bit logic that says when one covers another.
 
+import addr
 import u128 { U128 }
 
 pub table Family | width: Length {
@@ -21,6 +22,19 @@ pub type Prefix {
 
 pub Prefix is Equal
 
+// Text that isn't a prefix.
+pub data BadPrefix { entry: Text }
+
+BadPrefix is Shown {
+  fn text(self) -> Text {
+    "\"{@entry}\" isn't a prefix, such as 192.0.2.0/24 or 2001:db8::/32"
+  }
+}
+
+Prefix is Shown {
+  fn text(self) -> Text { "{@net()}" }
+}
+
 // Returns the block of this length that starts at `address`. It's none if the family has no such
 // length, or if the address has a bit set after it, as in 10.1.2.3/8. That's likely a slip, and
 // clearing the bits could take in far more than was meant.
@@ -32,6 +46,30 @@ pub fn Prefix.new(family: Family, address: U128, length: Int) -> Prefix? {
   if not (0 <= length <= family.width) { return none }
   if leading_bits(address, length) != address { return none }
   Prefix { family, address, length }
+}
+
+// Reads CIDR notation, such as 192.0.2.0/24 or 2001:db8::/32. An address by itself is a block of
+// that one address. Like `new`, this refuses a bit that's set after the length.
+pub fn Prefix.parse(text: Str) -> Prefix fails BadPrefix {
+  Prefix.from_net(addr.parse_net(text) else fail BadPrefix { entry: text })
+}
+
+pub fn Prefix.from_net(net: addr.Net) -> Prefix {
+  made = match net.first {
+    :v4(bits) => Prefix.new(:v4, U128 { high: u64(bits) << 32 }, net.prefix_length)
+    :v6(high, low) => Prefix.new(:v6, U128 { high, low }, net.prefix_length)
+  }
+
+  made else panic("a Net has no bits set after its length")
+}
+
+pub fn Prefix.net(self) -> addr.Net {
+  first: addr.Addr = match @family {
+    :v4 => :v4(u32(@address.high >> 32))
+    :v6 => :v6(@address.high, @address.low)
+  }
+
+  addr.Net.new(first, @length) else panic("a prefix's length suits its family")
 }
 
 // Keeps the first `count` bits of an address, and clears the rest.

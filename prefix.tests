@@ -36,3 +36,35 @@ test "a flipped bit leaves a block just when it's one of the leading bits" {
     }
   }
 }
+
+test "a prefix prints as it was written" {
+  text = each("0.0.0.0/0", "192.0.2.0/24", "255.255.255.255/32", "::/0", "2001:db8::1/128")
+  expect "{Prefix.parse(text)}" == text
+}
+
+test "text that isn't exactly one block is refused" {
+  text =
+    each("", "10.1.2.3/8", "10.0.0.0/33", "10.0.0/8", "10.0.0.0/-1", "2001:db8::1/64", "::/129")
+  expect Prefix.parse(text) fails BadPrefix { .. }
+}
+
+expect v4(0x0a00_0000, 8) == Prefix.parse("10.0.0.0/8")
+expect Prefix.parse("192.0.2.1") == Prefix.parse("192.0.2.1/32")
+
+test "an IPv4-mapped prefix is IPv6" {
+  mapped = Prefix.parse("::ffff:10.0.0.0/104")
+  expect mapped.family == :v6 and not Prefix.parse("10.0.0.0/8").covers(mapped)
+}
+
+test "any network reads back the same" (first: addr.Addr, length: Length) {
+  net = addr.Net.new(first, length) else return
+  made = Prefix.from_net(net)
+  expect made.net() == net
+  expect Prefix.parse("{made}") == made
+}
+
+test "covering agrees with std's networks" (first: addr.Addr, a: Length, b: Length) {
+  one = addr.Net.new(first, a) else return
+  other = addr.Net.new(first.next() else first, b) else return
+  expect Prefix.from_net(one).covers(Prefix.from_net(other)) == one.contains_net(other)
+}

@@ -8,7 +8,7 @@ must only panic explicitly
 
 import ./prefix
 
-pub type Length = prefix.Length
-
+pub type BadPrefix = prefix.BadPrefix
 pub type Family = prefix.Family
+pub type Length = prefix.Length
 pub type Prefix = prefix.Prefix
