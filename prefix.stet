@@ -90,6 +90,21 @@ pub fn Prefix.covers(self, other: Prefix) -> Bool {
     and leading_bits(other.address, @length) == @address
 }
 
+// The block that this is one half of, or none for a whole family's addresses.
+internal fn Prefix.parent(self) -> Prefix? {
+  if @length == 0 { return none }
+  Prefix { family: @family, address: leading_bits(@address, @length - 1), length: @length - 1 }
+}
+
+// The lower and upper halves of this block, or none for a single address.
+internal fn Prefix.halves(self) -> (Prefix, Prefix)? {
+  if @length == @family.width { return none }
+  next_bit = U128 { low: 1 }.shl(127 - @length)
+  lower = Prefix { family: @family, address: @address, length: @length + 1 }
+  upper = Prefix { family: @family, address: @address.bit_or(next_bit), length: @length + 1 }
+  (lower, upper)
+}
+
 // Compares the first `count` bits of two addresses, one bit at a time and with no mask.
 pub spec fn start_alike(a: U128, b: U128, count: Int) -> Bool {
   every at in 0..128 {

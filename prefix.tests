@@ -68,3 +68,20 @@ test "covering agrees with std's networks" (first: addr.Addr, a: Length, b: Leng
   other = addr.Net.new(first.next() else first, b) else return
   expect Prefix.from_net(one).covers(Prefix.from_net(other)) == one.contains_net(other)
 }
+
+test "a block is the parent of both its halves" {
+  (whole, lower, upper) = each(
+    ("0.0.0.0/0", "0.0.0.0/1", "128.0.0.0/1"),
+    ("10.0.0.2/31", "10.0.0.2/32", "10.0.0.3/32"),
+    ("2001:db8::/63", "2001:db8::/64", "2001:db8:0:1::/64"),
+    ("2001:db8::/64", "2001:db8::/65", "2001:db8:0:0:8000::/65"),
+    ("::2/127", "::2/128", "::3/128"),
+  )
+
+  expect Prefix.parse(whole).halves() == (Prefix.parse(lower), Prefix.parse(upper))
+  expect Prefix.parse(each(lower, upper)).parent() == Prefix.parse(whole)
+}
+
+expect Prefix.parse("::/0").parent() is none
+expect Prefix.parse("10.0.0.1/32").halves() is none
+expect Prefix.parse("::1/128").halves() is none
