@@ -1,0 +1,76 @@
+fn prefixes(text: Str) -> List<Prefix> { text.words().map(Prefix.parse) }
+
+// Each line of `table` is an origin followed by its prefixes.
+fn look_up(table: [Str], origin: Origin) -> List<Prefix> {
+  table.filter_map(line => line.strip_prefix("{origin} ")).flat_map(prefixes)
+}
+
+fn summary(plan: Plan) -> Text {
+  authorizations = plan.authorizations.map(roa => "{roa}").join(", ")
+  uncovered = plan.uncovered.map(route => "{route}").join(", ")
+  "[{authorizations}] [{uncovered}]"
+}
+
+fn plan_of(holdings: Str, origins: [Origin], table: [Str]) -> Text {
+  summary(minimize(prefixes(holdings), origins, origin => look_up(table, origin)))
+}
+
+expect plan_of("", [], []) == "[] []"
+expect plan_of("10.0.0.0/8", [1], []) == "[] []"
+expect plan_of("", [1], ["1 10.0.0.0/8"]) == "[] [AS1 10.0.0.0/8]"
+
+test "both families are covered, and what's outside the holdings is listed" {
+  table: List<Str> = ["1 2001:db8::/32 2001:db9::/32 10.0.0.0/9 10.0.0.0/8 10.128.0.0/9 11.0.0.0/8"]
+  expect plan_of("10.0.0.0/8 2001:db8::/32", [1], table)
+    == "[AS1 10.0.0.0/8-9, AS1 2001:db8::/32-32] [AS1 11.0.0.0/8, AS1 2001:db9::/32]"
+}
+
+test "one origin's announcements don't loosen another's authorization" {
+  expect plan_of("10.0.0.0/8", [2, 1], ["1 10.0.0.0/8 10.0.0.0/9", "2 10.0.0.0/9 10.128.0.0/9"])
+    == "[AS1 10.0.0.0/8-8, AS1 10.0.0.0/9-9, AS2 10.0.0.0/9-9, AS2 10.128.0.0/9-9] []"
+}
+
+test "an announcement that's only partly held is uncovered, and isn't used to join others" {
+  expect plan_of("10.0.0.0/9", [1], ["1 10.0.0.0/8 10.0.0.0/9 10.128.0.0/9"])
+    == "[AS1 10.0.0.0/9-9] [AS1 10.0.0.0/8, AS1 10.128.0.0/9]"
+}
+
+test "an authorization can span neighboring holdings" {
+  expect plan_of("10.128.0.0/9 10.0.0.0/9", [1], ["1 10.0.0.0/8 10.0.0.0/9 10.128.0.0/9"])
+    == "[AS1 10.0.0.0/8-9] []"
+}
+
+test "repeats count once" {
+  expect plan_of("10.0.0.0/8 10.0.0.0/8", [1, 1], ["1 10.0.0.0/8 ::/0 10.0.0.0/8 ::/0"])
+    == "[AS1 10.0.0.0/8-8] [AS1 ::/0]"
+}
+
+port Router {
+  announced(origin: Origin) readonly within 5s -> routes(List<Prefix>) | down
+}
+
+type FakeRouter { down_for: Origin }
+
+FakeRouter is Router {
+  fn announced(self, origin: Origin) -> Router.announced {
+    if origin == @down_for { :down } else { :routes([]) }
+  }
+}
+
+type RouterDown { origin: Origin }
+
+fn ask_router(origin: Origin) -> List<Prefix> {
+  :routes(found) = Router.announced(origin) else fail RouterDown { origin }
+  found
+}
+
+test "each origin is looked up once, in the order given" with Router = FakeRouter { down_for: 9 } {
+  _ = minimize([], [3, 1, 3, 2, 1], ask_router)
+  expect Router.announced.calls.map(call => call.args.origin) == [3, 1, 2]
+}
+
+test "a failed lookup gives the caller's failure, and no plan"
+    with Router = FakeRouter { down_for: 2 } {
+  expect minimize([], [1, 2, 3], ask_router) fails RouterDown { origin: 2 }
+  expect Router.announced.calls.size == 2
+}
