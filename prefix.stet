@@ -1,5 +1,7 @@
 // Blocks of IPv4 and IPv6 addresses, and the bit logic that says when one covers another.
 
+part proofs/prefix
+
 import addr
 import u128 { U128 }
 
@@ -92,12 +94,23 @@ pub fn Prefix.covers(self, other: Prefix) -> Bool {
 
 // The block that this is one half of, or none for a whole family's addresses.
 internal fn Prefix.parent(self) -> Prefix? {
+  claim (result is none) == (@length == 0)
+  claim if result is some(parent) { parent.covers(self) and parent.length == @length - 1 }
+
   if @length == 0 { return none }
   Prefix { family: @family, address: leading_bits(@address, @length - 1), length: @length - 1 }
 }
 
 // The lower and upper halves of this block, or none for a single address.
 internal fn Prefix.halves(self) -> (Prefix, Prefix)? {
+  claim (result is none) == (@length == @family.width)
+  claim if result is some((lower, upper)) {
+    @covers(lower)
+      and @covers(upper)
+      and lower.length == @length + 1
+      and upper.length == @length + 1
+  }
+
   if @length == @family.width { return none }
   next_bit = U128 { low: 1 }.shl(127 - @length)
   lower = Prefix { family: @family, address: @address, length: @length + 1 }
@@ -117,8 +130,4 @@ pub spec fn bit(address: U128, at: Int) -> Int {
   require 0 <= at < 128
 
   if at < 64 { (address.high >> (63 - at)) & 1 } else { (address.low >> (127 - at)) & 1 }
-}
-
-proof fn mask_compares_bits(a: U128, b: U128, count: Length) {
-  claim (leading_bits(a, count) == leading_bits(b, count)) == start_alike(a, b, count) by bits
 }
