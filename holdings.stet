@@ -1,27 +1,63 @@
 // The address space that an operator holds.
 
+part proofs/holdings
+
 import ./prefix { Prefix }
 
 // Whenever both halves of a block are in `blocks`, so is the block. So a prefix that takes several
 // holdings to fill is still found by looking only at itself and the blocks above it.
 pub type Holdings { blocks: Set<Prefix> }
 
-// The holdings may come in any order, and may overlap.
-pub fn Holdings.new(held: [Prefix]) -> Holdings {
-  var blocks = Set<Prefix>()
-  for block in held { add_and_join(edit blocks, block) }
-  Holdings { blocks }
+// Each single address in the block is in one of the holdings.
+pub spec fn is_held(held: [Prefix], block: Prefix) -> Bool {
+  every single: Prefix {
+    if single.length == single.family.width and block.covers(single) {
+      any holding in held { holding.covers(single) }
+    }
+  }
 }
 
-// Adds a block, and each block above it that it completes.
-fn add_and_join(edit blocks: Set<Prefix>, first: Prefix) {
-  var block = first
-  loop {
-    blocks.add(block)
-    parent = block.parent() else return
-    if not has_both_halves(blocks, parent) { return }
-    block = parent
+// The holdings may come in any order, and may overlap.
+pub fn Holdings.new(held: [Prefix]) -> Holdings {
+  claim every block: Prefix { result.has_cover(block) == is_held(held, block) }
+
+  var blocks = Set<Prefix>()
+  for at, holding in held {
+    invariant every added in blocks { is_held(held, added) }
+    invariant every done in held[..at] { blocks.has(done) }
+    invariant every whole: Prefix {
+      if has_both_halves(blocks, whole) { blocks.has(whole) }
+    }
+
+    // Adds the holding, and each block above it that it completes.
+    var block = holding
+    loop {
+      invariant is_held(held, block)
+      invariant every added in blocks { is_held(held, added) }
+      invariant every done in held[..at] { blocks.has(done) }
+      invariant block == holding or blocks.has(holding)
+      invariant every whole: Prefix {
+        if has_both_halves(blocks, whole) { blocks.has(whole) or whole == block }
+      }
+
+      blocks.add(block)
+      parent = block.parent() else break
+      if not has_both_halves(blocks, parent) { break }
+      proof halves_fill_whole(held, parent)
+      block = parent
+    }
   }
+
+  made = Holdings { blocks }
+  prove every block: Prefix { made.has_cover(block) == is_held(held, block) } by {
+    if is_held(held, block) {
+      held_block_has_cover(held, made, block)
+    } else {
+      covered_block_is_held(held, made, block)
+    }
+  }
+
+  made
 }
 
 fn has_both_halves(blocks: Set<Prefix>, block: Prefix) -> Bool {
@@ -30,7 +66,29 @@ fn has_both_halves(blocks: Set<Prefix>, block: Prefix) -> Bool {
 
 // Returns whether every address of the prefix is held.
 pub fn Holdings.contains(self, wanted: Prefix) -> Bool {
+  claim result == @has_cover(wanted)
+
   var block = wanted
-  while not @blocks.has(block) { block = block.parent() else return false }
+  while not @blocks.has(block) {
+    invariant block.covers(wanted)
+    invariant every other in @blocks {
+      if other.covers(wanted) { other.length <= block.length }
+    }
+
+    prove every other in @blocks {
+      if other.covers(wanted) { other.length < block.length }
+    } by {
+      if other.length == block.length { prefix.blocks_nest(other, block, wanted) }
+    }
+
+    parent = block.parent() else return false
+    proof prefix.covering_is_transitive(parent, block, wanted)
+    block = parent
+  }
+
   true
+}
+
+pub spec fn Holdings.has_cover(self, wanted: Prefix) -> Bool {
+  any block in @blocks { block.covers(wanted) }
 }

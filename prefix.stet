@@ -111,6 +111,8 @@ internal fn Prefix.halves(self) -> (Prefix, Prefix)? {
       and upper.length == @length + 1
   }
 
+  claim if result is some((lower, upper)) { lower.parent() == self and upper.parent() == self }
+
   if @length == @family.width { return none }
   next_bit = U128 { low: 1 }.shl(127 - @length)
   lower = Prefix { family: @family, address: @address, length: @length + 1 }
