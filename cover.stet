@@ -6,25 +6,47 @@
 // needed, so the smallest set is exactly those. They can overlap, where one part of a block is
 // announced in smaller pieces than the rest.
 
-import ./prefix { Length }
-import ./routes { Announcement, Authorization }
+part proofs/exact
 
-// Returns the authorizations in the order of `Announcement.sort_key`.
+import ./prefix { Length }
+import ./routes { Announcement, Authorization, admit_exactly }
+
+type Reaches = Map<Announcement, Length>
+
+// Returns the authorizations in the order of `routes.sorted`.
 pub fn smallest_cover(announced: Set<Announcement>) -> List<Authorization> {
+  claim admit_exactly(result, announced)
+
   reaches = find_reaches(announced)
-  needed = announced.keys().filter(route => is_needed(reaches, route))
-  needed.sorted_by(route => route.sort_key()).map(route => Authorization {
-    origin: route.origin,
-    prefix: route.prefix,
-    max_length: reaches[route],
-  })
+  tops = routes.sorted(find_tops(announced, reaches))
+  var roas = List<Authorization>()
+  for at, top in tops {
+    invariant are_made_from(announced, tops[..at], roas)
+
+    prove announced.has(top)
+    roas.push(Authorization { origin: top.origin, prefix: top.prefix, max_length: reaches[top] })
+  }
+
+  proof tops_admit_exactly(announced, tops, roas)
+  roas
 }
 
-fn find_reaches(announced: Set<Announcement>) -> Map<Announcement, Length> {
-  var reaches = Map<Announcement, Length>()
+fn find_reaches(announced: Set<Announcement>) -> Reaches {
+  claim are_reaches(announced, result)
 
   // The longest prefixes go first, so that a block's halves are done before it is.
-  for route in announced.keys().sorted_by(route => -route.prefix.length) {
+  longest_first = announced.keys().sorted_by(route => -route.prefix.length)
+  var reaches = Reaches()
+  for at, route in longest_first {
+    invariant every done in longest_first[..at] { reaches.has(done) }
+    invariant every done, length in reaches {
+      announced.has(done) and length == reach(announced, done)
+    }
+
+    prove every other in announced {
+      if other.prefix.length > route.prefix.length { reaches.has(other) }
+    }
+
     reaches[route] = reach_of_halves(reaches, route) else route.prefix.length
   }
 
@@ -32,13 +54,19 @@ fn find_reaches(announced: Set<Announcement>) -> Map<Announcement, Length> {
 }
 
 // How far both halves reach, or none unless both are announced.
-fn reach_of_halves(reaches: Map<Announcement, Length>, route: Announcement) -> Length? {
+fn reach_of_halves(reaches: Reaches, route: Announcement) -> Length? {
   (lower, upper) = try route.halves()
   min(try reaches.get(lower), try reaches.get(upper))
 }
 
-fn is_needed(reaches: Map<Announcement, Length>, route: Announcement) -> Bool {
-  parent = route.parent() else return true
-  parent_reach = reaches.get(parent) else return true
-  parent_reach < reaches[route]
+// The announcements that aren't within their parent's reach, or that reach further than it.
+fn find_tops(announced: Set<Announcement>, reaches: Reaches) -> Set<Announcement> {
+  proved require are_reaches(announced, reaches)
+  claim every route: Announcement { result.has(route) == is_top(announced, route) }
+
+  announced.filter(route => {
+    parent = route.parent() else return true
+    parent_reach = reaches.get(parent) else return true
+    parent_reach < reaches[route]
+  })
 }

@@ -46,9 +46,6 @@ pub fn minimize<E>(
 fn plan_for(holdings: [Prefix], announced: Set<Announcement>) -> Plan {
   held = Holdings.new(holdings)
   inside = announced.filter(route => held.contains(route.prefix))
-  outside = announced.keys().filter(route => not inside.has(route))
-  Plan {
-    authorizations: smallest_cover(inside),
-    uncovered: outside.sorted_by(route => route.sort_key()),
-  }
+  outside = announced.difference(inside)
+  Plan { authorizations: smallest_cover(inside), uncovered: routes.sorted(outside) }
 }

@@ -1,6 +1,5 @@
 // Announcements, and the authorizations that make them valid.
 
-import u128 { U128 }
 import ./prefix { Length, Prefix }
 
 // An autonomous system's number.
@@ -25,9 +24,21 @@ pub fn Authorization.admits(self, route: Announcement) -> Bool {
   @origin == route.origin and @prefix.covers(route.prefix) and route.prefix.length <= @max_length
 }
 
+// The authorizations admit each of these announcements, and no other.
+pub spec fn admit_exactly(roas: [Authorization], announced: Set<Announcement>) -> Bool {
+  every route: Announcement {
+    announced.has(route) == any roa in roas { roa.admits(route) }
+  }
+}
+
 // Sorts by origin, then IPv4 before IPv6, then by address, with a block before those inside it.
-internal fn Announcement.sort_key(self) -> (Origin, Int, U128, Int) {
-  (@origin, Int(@prefix.family), @prefix.address, @prefix.length)
+pub fn sorted(announced: Set<Announcement>) -> List<Announcement> {
+  claim every route: Announcement { result.has(route) == announced.has(route) }
+  claim result.all_distinct(route => route)
+
+  announced.keys().sorted_by(
+    route => (route.origin, Int(route.prefix.family), route.prefix.address, route.prefix.length)
+  )
 }
 
 internal fn Announcement.parent(self) -> Announcement? {

@@ -22,7 +22,7 @@ test "announcements sort by origin, family, address and length" {
     route(10, "0.0.0.0/0"),
   ]
 
-  expect routes.reversed().sorted_by(item => item.sort_key()) == routes
+  expect sorted(Set.of(routes.reversed())) == routes
 }
 
 expect "{route(64500, "2001:db8::/32")}" == "AS64500 2001:db8::/32"
