@@ -6,7 +6,7 @@
 // needed, so the smallest set is exactly those. They can overlap, where one part of a block is
 // announced in smaller pieces than the rest.
 
-part proofs/exact
+part proofs/exact, proofs/smallest
 
 import ./prefix { Length }
 import ./routes { Announcement, Authorization, admit_exactly }
@@ -16,6 +16,9 @@ type Reaches = Map<Announcement, Length>
 // Returns the authorizations in the order of `routes.sorted`.
 pub fn smallest_cover(announced: Set<Announcement>) -> List<Authorization> {
   claim admit_exactly(result, announced)
+  claim every rival: List<Authorization> {
+    if admit_exactly(rival, announced) { result.size <= rival.size }
+  }
 
   reaches = find_reaches(announced)
   tops = routes.sorted(find_tops(announced, reaches))
@@ -28,6 +31,12 @@ pub fn smallest_cover(announced: Set<Announcement>) -> List<Authorization> {
   }
 
   proof tops_admit_exactly(announced, tops, roas)
+  prove every rival: List<Authorization> {
+    if admit_exactly(rival, announced) { tops.size <= rival.size }
+  } by {
+    needs_one_for_each_top(announced, tops, rival)
+  }
+
   roas
 }
 
