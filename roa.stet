@@ -7,9 +7,9 @@ must be proved
 must only panic explicitly
 
 import ./cover { smallest_cover }
-import ./holdings { Holdings }
+import ./holdings { Holdings, is_held }
 import ./prefix
-import ./routes
+import ./routes { admit_exactly }
 
 pub type Announcement = routes.Announcement
 pub type Authorization = routes.Authorization
@@ -35,17 +35,106 @@ pub fn minimize<E>(
   origins: [Origin],
   announced_by: readonly fn(Origin) -> List<Prefix> fails E,
 ) -> Plan fails E {
-  var announced = Set<Announcement>()
-  for origin in Set.of(origins) {
-    for block in announced_by(origin) { announced.add(Announcement { origin, prefix: block }) }
+  claim if succeeds {
+    every route: Announcement {
+      is_announced = origins.has(route.origin) and announced_by(route.origin).has(route.prefix)
+      result.admits(route) == (is_announced and is_held(holdings, route.prefix))
+        and result.uncovered.has(route) == (is_announced and not is_held(holdings, route.prefix))
+    }
   }
 
-  plan_for(holdings, announced)
+  claim if succeeds { result.is_smallest() }
+  claim if succeeds {
+    every roa in result.authorizations { is_held(holdings, roa.prefix) }
+  }
+
+  plan_for(holdings, look_up_all(origins, announced_by))
+}
+
+fn look_up_all<E>(
+  origins: [Origin],
+  announced_by: readonly fn(Origin) -> List<Prefix> fails E,
+) -> Set<Announcement> fails E {
+  claim if succeeds {
+    every route: Announcement {
+      result.has(route)
+        == (origins.has(route.origin) and announced_by(route.origin).has(route.prefix))
+    }
+  }
+
+  var announced = Set<Announcement>()
+  distinct = Set.of(origins).into_list()
+  for at, origin in distinct {
+    invariant every route: Announcement {
+      announced.has(route)
+        == (distinct[..at].has(route.origin) and announced_by(route.origin).has(route.prefix))
+    }
+
+    add_origin(edit announced, origin, announced_by(origin))
+  }
+
+  announced
+}
+
+fn add_origin(edit announced: Set<Announcement>, origin: Origin, blocks: [Prefix]) {
+  claim every route: Announcement {
+    announced.has(route)
+      == ((old announced).has(route) or (route.origin == origin and blocks.has(route.prefix)))
+  }
+
+  for at, block in blocks {
+    invariant every route: Announcement {
+      announced.has(route)
+        == ((old announced).has(route)
+          or (route.origin == origin and blocks[..at].has(route.prefix)))
+    }
+
+    announced.add(Announcement { origin, prefix: block })
+  }
 }
 
 fn plan_for(holdings: [Prefix], announced: Set<Announcement>) -> Plan {
+  claim every route: Announcement {
+    result.admits(route) == (announced.has(route) and is_held(holdings, route.prefix))
+  }
+
+  claim every route: Announcement {
+    result.uncovered.has(route) == (announced.has(route) and not is_held(holdings, route.prefix))
+  }
+
+  claim every roa in result.authorizations { is_held(holdings, roa.prefix) }
+  claim result.is_smallest()
+
   held = Holdings.new(holdings)
   inside = announced.filter(route => held.contains(route.prefix))
+  prove every route: Announcement {
+    inside.has(route) == (announced.has(route) and is_held(holdings, route.prefix))
+  }
+
   outside = announced.difference(inside)
-  Plan { authorizations: smallest_cover(inside), uncovered: routes.sorted(outside) }
+  authorizations = smallest_cover(inside)
+  prove every roa in authorizations {
+    inside.has(Announcement { origin: roa.origin, prefix: roa.prefix })
+  } by {
+    prefix.covers_itself(roa.prefix)
+    prove roa.admits(Announcement { origin: roa.origin, prefix: roa.prefix })
+  }
+
+  Plan { authorizations, uncovered: routes.sorted(outside) }
+}
+
+// Returns whether publishing the plan would make this announcement valid.
+pub fn Plan.admits(self, route: Announcement) -> Bool {
+  @authorizations.any(roa => roa.admits(route))
+}
+
+// No shorter list of authorizations admits the same announcements.
+pub spec fn Plan.is_smallest(self) -> Bool {
+  every rival: List<Authorization> {
+    if (every route: Announcement {
+      @admits(route) == any roa in rival { roa.admits(route) }
+    }) {
+      @authorizations.size <= rival.size
+    }
+  }
 }
