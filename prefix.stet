@@ -41,11 +41,13 @@ Prefix is Shown {
 // length, or if the address has a bit set after it, as in 10.1.2.3/8. That's likely a slip, and
 // clearing the bits could take in far more than was meant.
 pub fn Prefix.new(family: Family, address: U128, length: Int) -> Prefix? {
+  claim (result is not none) == (0 <= length <= family.width and is_clear_from(address, length))
   claim if result is some(made) {
     made.family == family and made.address == address and made.length == length
   }
 
   if not (0 <= length <= family.width) { return none }
+  proof mask_clears_bits(address, length)
   if leading_bits(address, length) != address { return none }
   Prefix { family, address, length }
 }
@@ -124,6 +126,12 @@ internal fn Prefix.halves(self) -> (Prefix, Prefix)? {
 pub spec fn start_alike(a: U128, b: U128, count: Int) -> Bool {
   every at in 0..128 {
     if at < count { bit(a, at) == bit(b, at) }
+  }
+}
+
+pub spec fn is_clear_from(address: U128, first: Int) -> Bool {
+  every at in 0..128 {
+    if at >= first { bit(address, at) == 0 }
   }
 }
 

@@ -5,6 +5,7 @@ pub module
 
 must be proved
 must only panic explicitly
+must terminate
 
 import ./cover { smallest_cover }
 import ./holdings { Holdings, is_held }

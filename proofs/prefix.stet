@@ -7,6 +7,10 @@ proof fn mask_compares_bits(a: U128, b: U128, count: Length) {
   claim (leading_bits(a, count) == leading_bits(b, count)) == start_alike(a, b, count) by bits
 }
 
+proof fn mask_clears_bits(address: U128, count: Length) {
+  claim (leading_bits(address, count) == address) == is_clear_from(address, count) by bits
+}
+
 pub proof fn covers_itself(block: Prefix) { claim block.covers(block) }
 
 pub proof fn covering_is_transitive(a: Prefix, b: Prefix, c: Prefix) {
