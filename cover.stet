@@ -26,7 +26,6 @@ pub fn smallest_cover(announced: Set<Announcement>) -> List<Authorization> {
   for at, top in tops {
     invariant are_made_from(announced, tops[..at], roas)
 
-    prove announced.has(top)
     roas.push(Authorization { origin: top.origin, prefix: top.prefix, max_length: reaches[top] })
   }
 

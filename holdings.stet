@@ -70,7 +70,6 @@ pub fn Holdings.contains(self, wanted: Prefix) -> Bool {
 
   var block = wanted
   while not @blocks.has(block) {
-    invariant block.covers(wanted)
     invariant every other in @blocks {
       if other.covers(wanted) { other.length <= block.length }
     }

@@ -10,7 +10,7 @@ must terminate
 import ./cover { smallest_cover }
 import ./holdings { Holdings, is_held }
 import ./prefix
-import ./routes { admit_exactly }
+import ./routes
 
 pub type Announcement = routes.Announcement
 pub type Authorization = routes.Authorization

@@ -52,7 +52,6 @@ proof fn within_reach(announced: Set<Announcement>, outer: Announcement, inner: 
   claim announced.has(inner) and reach(announced, inner) >= reach(announced, outer)
 
   if outer.prefix.length == inner.prefix.length {
-    prefix.covers_itself(inner.prefix)
     prefix.blocks_nest(outer.prefix, inner.prefix, inner.prefix)
   } else if outer.halves() is some((lower, upper)) {
     prefix.is_in_one_half(outer.prefix, inner.prefix)
@@ -80,7 +79,6 @@ proof fn has_a_top(announced: Set<Announcement>, route: Announcement) {
     and is_above(top, route)
     and reach(announced, top) >= reach(announced, route)
 
-  prefix.covers_itself(route.prefix)
   if not is_top(announced, route) and route.parent() is some(parent) {
     has_a_top(announced, parent)
     prefix.covering_is_transitive(top.prefix, parent.prefix, route.prefix)

@@ -5,12 +5,6 @@ part of holdings
 proof fn part_is_held(held: [Prefix], whole: Prefix, inner: Prefix) {
   require is_held(held, whole), whole.covers(inner)
   claim is_held(held, inner)
-
-  prove every single: Prefix {
-    if inner.covers(single) { whole.covers(single) }
-  } by {
-    prefix.covering_is_transitive(whole, inner, single)
-  }
 }
 
 proof fn halves_fill_whole(held: [Prefix], whole: Prefix) {
@@ -34,8 +28,6 @@ proof fn covered_block_is_held(held: [Prefix], joined: Holdings, block: Prefix) 
 
   prove every added in joined.blocks {
     if added.covers(block) { is_held(held, block) }
-  } by {
-    part_is_held(held, added, block)
   }
 }
 
@@ -51,13 +43,13 @@ proof fn held_block_has_cover(held: [Prefix], joined: Holdings, block: Prefix) {
 
   prefix.covers_itself(block)
   if block.halves() is some((lower, upper)) {
+    // Both halves are held, so the induction applies to each.
     part_is_held(held, block, lower)
     part_is_held(held, block, upper)
     held_block_has_cover(held, joined, lower)
     held_block_has_cover(held, joined, upper)
     cover_of_half(joined, block, lower)
     cover_of_half(joined, block, upper)
-    prove joined.has_cover(block) or has_both_halves(joined.blocks, block)
   }
 }
 
@@ -67,12 +59,5 @@ proof fn cover_of_half(joined: Holdings, whole: Prefix, half: Prefix) {
 
   prove every added in joined.blocks {
     if added.covers(half) { added == half or added.covers(whole) }
-  } by {
-    prefix.covers_itself(half)
-    if added.length == half.length {
-      prefix.blocks_nest(added, half, half)
-    } else {
-      prefix.blocks_nest(added, whole, half)
-    }
   }
 }

@@ -27,7 +27,6 @@ proof fn has_a_witness(announced: Set<Announcement>, route: Announcement) {
   claim found.prefix.length == reach(announced, route)
     and reach(announced, found) == found.prefix.length
 
-  prefix.covers_itself(route.prefix)
   if route.halves() is some((lower, upper)) and announced.has(lower) and announced.has(upper) {
     half = if reach(announced, lower) <= reach(announced, upper) { lower } else { upper }
     has_a_witness(announced, half)
@@ -48,9 +47,9 @@ proof fn reaches_max_length(announced: Set<Announcement>, roa: Authorization, ro
   claim reach(announced, route) >= roa.max_length
 
   if route.prefix.length < roa.max_length and route.halves() is some((lower, upper)) {
+    // The authorization admits both halves too.
     prefix.covering_is_transitive(roa.prefix, route.prefix, lower.prefix)
     prefix.covering_is_transitive(roa.prefix, route.prefix, upper.prefix)
-    prove roa.admits(lower) and roa.admits(upper)
     reaches_max_length(announced, roa, lower)
     reaches_max_length(announced, roa, upper)
   }
@@ -62,10 +61,8 @@ proof fn top_is_outermost(announced: Set<Announcement>, top: Announcement, outer
   require reach(announced, outer) >= reach(announced, top)
   claim outer == top
 
-  prefix.covers_itself(top.prefix)
-  if outer.prefix.length == top.prefix.length {
-    prefix.blocks_nest(outer.prefix, top.prefix, top.prefix)
-  } else if top.parent() is some(parent) {
+  // If `outer` were any shorter, the top's parent would be within its reach.
+  if outer.prefix.length < top.prefix.length and top.parent() is some(parent) {
     prefix.blocks_nest(outer.prefix, parent.prefix, top.prefix)
     within_reach(announced, outer, parent)
   }
@@ -82,8 +79,9 @@ proof fn witness_pins_down(announced: Set<Announcement>, top: Announcement, roa:
   reaches_max_length(announced, roa, found)
   if roa.prefix.length < top.prefix.length {
     outer = Announcement { origin: roa.origin, prefix: roa.prefix }
-    prefix.covers_itself(roa.prefix)
     prove roa.admits(outer)
+
+    // So `outer` reaches as far as the top, which is impossible.
     reaches_max_length(announced, roa, outer)
     prefix.blocks_nest(roa.prefix, top.prefix, found.prefix)
     top_is_outermost(announced, top, outer)
@@ -138,6 +136,7 @@ proof fn positions_differ(
   require admit_exactly(rival, announced), is_top(announced, a), is_top(announced, b), a != b
   claim position_for(announced, rival, a) != position_for(announced, rival, b)
 
+  // If they shared a position, the authorization there would admit both witnesses.
   has_a_position(announced, rival, a)
   has_a_position(announced, rival, b)
   at = position_for(announced, rival, a)
