@@ -9,6 +9,9 @@
    are returned, and "smallest" means smallest among the sets that admit nothing unannounced.
 2. **Is a block inside the holdings if it takes several of them to fill it?** Here it is, as it
    would be in a resource certificate: whoever holds both /24s of a /23 holds the /23.
+3. **May an authorization reach outside the holdings, if that saves one?** SPEC.md's first two rules
+   don't forbid it, where a larger block is announced but only parts of it are held. Here it never
+   does, since the operator couldn't sign it.
 
 ## Rules that must always hold
 1. Everything that I announce inside my holdings is covered by an authorization for its origin.
@@ -18,3 +21,14 @@
 5. No smaller set keeps those rules, so no two authorizations could be replaced by one.
 6. One prefix covers another just when it's of the same family, is no longer, and has the same
    leading bits.
+
+## Other rules
+- Authorizations may overlap where that makes the set smaller, as `10.0.0.0/22-23` and
+  `10.0.2.0/23-24` do.
+- An announcement that's only partly held is uncovered as a whole, and isn't split.
+- A block that several origins announce gets an authorization for each.
+- An origin is any 32-bit number. 0 gets no special treatment, though validators read an
+  authorization for it as "don't route this".
+- An IPv4-mapped prefix, such as ::ffff:10.0.0.0/104, is IPv6, and no IPv4 holding covers it.
+- An address that's written with no length is a block of that one address.
+- Origins are looked up in the order given, and the first lookup that fails is the last.
