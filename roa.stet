@@ -126,6 +126,8 @@ fn plan_for(holdings: [Prefix], announced: Set<Announcement>) -> Plan {
 
 // Returns whether publishing the plan would make this announcement valid.
 pub fn Plan.admits(self, route: Announcement) -> Bool {
+  claim result == any roa in @authorizations { roa.admits(route) }
+
   @authorizations.any(roa => roa.admits(route))
 }
 

@@ -1,6 +1,6 @@
 // Announcements, and the authorizations that make them valid.
 
-import ./prefix { Length, Prefix }
+import ./prefix { Length, Prefix, start_alike }
 
 // An autonomous system's number.
 pub type Origin = u32
@@ -21,6 +21,13 @@ Authorization is Shown {
 
 // Returns whether this authorization makes the announcement valid, by the rule of RFC 6811.
 pub fn Authorization.admits(self, route: Announcement) -> Bool {
+  // Every proof about a plan rests on this function, so its claim doesn't use `covers` or a mask.
+  claim result
+    == (route.origin == @origin
+      and route.prefix.family == @prefix.family
+      and @prefix.length <= route.prefix.length <= @max_length
+      and start_alike(@prefix.address, route.prefix.address, @prefix.length))
+
   @origin == route.origin and @prefix.covers(route.prefix) and route.prefix.length <= @max_length
 }
 

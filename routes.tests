@@ -10,6 +10,36 @@ test "an authorization admits its origin's blocks, down to its maximum length" {
   expect "{roa}" == "AS64500 10.0.0.0/22-23"
 }
 
+test "an IPv6 authorization admits blocks on both sides of the middle of an address" {
+  roa = Authorization { origin: 1, prefix: Prefix.parse("2001:db8::/63"), max_length: 65 }
+  expect roa.admits(route(1, each("2001:db8::/63", "2001:db8:0:1::/64", "2001:db8:0:1:8000::/65")))
+  expect not roa.admits(route(1, each("2001:db8::/62", "2001:db8::/66", "2001:db8:0:2::/64")))
+}
+
+test "an IPv6 authorization compares the low half of an address too" {
+  roa = Authorization { origin: 1, prefix: Prefix.parse("2001:db8::10/126"), max_length: 128 }
+  expect roa.admits(route(1, each("2001:db8::10/128", "2001:db8::13/128")))
+  expect not roa.admits(route(1, each("2001:db8::f/128", "2001:db8::14/128", "2001:db9::10/128")))
+}
+
+test "an authorization for a whole family admits nothing of the other" {
+  all_v4 = Authorization { origin: 1, prefix: Prefix.parse("0.0.0.0/0"), max_length: 32 }
+  all_v6 = Authorization { origin: 1, prefix: Prefix.parse("::/0"), max_length: 128 }
+  v4 = route(1, each("0.0.0.0/0", "10.0.0.1/32"))
+  v6 = route(1, each("::/0", "a00:1::/32", "::ffff:10.0.0.1/128"))
+  expect all_v4.admits(v4) and not all_v4.admits(v6)
+  expect all_v6.admits(v6) and not all_v6.admits(v4)
+}
+
+test "an authorization admits no origin that differs from its own in one bit" {
+  origin: Origin = each(0, 64500, 4_200_000_000)
+  roa = Authorization { origin, prefix: Prefix.parse("10.0.0.0/8"), max_length: 8 }
+  expect roa.admits(route(origin, "10.0.0.0/8"))
+  for at in 0..32 {
+    expect not roa.admits(route(origin ^ (u32(1) << at), "10.0.0.0/8"))
+  }
+}
+
 test "announcements sort by origin, family, address and length" {
   routes = [
     route(9, "9.0.0.0/24"),
