@@ -13,9 +13,9 @@ import ./routes { Announcement, Authorization, admit_exactly }
 
 type Reaches = Map<Announcement, Length>
 
-// Returns the authorizations in the order of `routes.sorted`.
 pub fn smallest_cover(announced: Set<Announcement>) -> List<Authorization> {
   claim admit_exactly(result, announced)
+  claim routes.roas_are_in_order(result)
   claim every rival: List<Authorization> {
     if admit_exactly(rival, announced) { result.size <= rival.size }
   }

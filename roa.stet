@@ -45,6 +45,7 @@ pub fn minimize<E>(
   }
 
   claim if succeeds { result.is_smallest() }
+  claim if succeeds { result.is_in_order() }
   claim if succeeds {
     every roa in result.authorizations { is_held(holdings, roa.prefix) }
   }
@@ -105,6 +106,7 @@ fn plan_for(holdings: [Prefix], announced: Set<Announcement>) -> Plan {
 
   claim every roa in result.authorizations { is_held(holdings, roa.prefix) }
   claim result.is_smallest()
+  claim result.is_in_order()
 
   held = Holdings.new(holdings)
   inside = announced.filter(route => held.contains(route.prefix))
@@ -140,4 +142,9 @@ pub spec fn Plan.is_smallest(self) -> Bool {
       @authorizations.size <= rival.size
     }
   }
+}
+
+// Both lists are sorted, and neither has an origin and a prefix twice.
+pub spec fn Plan.is_in_order(self) -> Bool {
+  routes.roas_are_in_order(@authorizations) and routes.are_in_order(@uncovered)
 }

@@ -45,6 +45,14 @@ test "repeats count once" {
     == "[AS1 10.0.0.0/8-8] [AS1 ::/0]"
 }
 
+// The low 16 bits of these origins are in the opposite order, and two of them are alike.
+test "both lists keep 32-bit origins apart, and sort them by all their bits" {
+  origins: List<Origin> = [0xffff_0000, 65_538, 2, 0x8000_0001]
+  plan = minimize(prefixes("10.0.0.0/8"), origins, _ => prefixes("11.0.0.0/8 10.0.0.0/8"))
+  expect plan.authorizations.map(roa => roa.origin) == [2, 65_538, 0x8000_0001, 0xffff_0000]
+  expect plan.uncovered.map(route => route.origin) == [2, 65_538, 0x8000_0001, 0xffff_0000]
+}
+
 port Router {
   announced(origin: Origin) readonly within 5s -> routes(List<Prefix>) | down
 }

@@ -38,10 +38,39 @@ pub spec fn admit_exactly(roas: [Authorization], announced: Set<Announcement>) -
   }
 }
 
-// Sorts by origin, then IPv4 before IPv6, then by address, with a block before those inside it.
+// The order is by origin, then IPv4 before IPv6, then by address, with a block before those inside
+// it. Nothing comes before itself, so a list that's in this order has no repeats.
+pub spec fn comes_before(a: Announcement, b: Announcement) -> Bool {
+  if a.origin != b.origin { return a.origin < b.origin }
+  if a.prefix.family != b.prefix.family { return a.prefix.family == :v4 }
+  if a.prefix.address != b.prefix.address {
+    return a.prefix.address.value() < b.prefix.address.value()
+  }
+
+  a.prefix.length < b.prefix.length
+}
+
+pub spec fn are_in_order(listed: [Announcement]) -> Bool {
+  every j in 0..listed.size {
+    every i in 0..j { comes_before(listed[i], listed[j]) }
+  }
+}
+
+// Each authorization sorts as the announcement of its own prefix does.
+pub spec fn roas_are_in_order(roas: [Authorization]) -> Bool {
+  every j in 0..roas.size {
+    every i in 0..j { comes_before(roas[i].top(), roas[j].top()) }
+  }
+}
+
+pub spec fn Authorization.top(self) -> Announcement {
+  Announcement { origin: @origin, prefix: @prefix }
+}
+
 pub fn sorted(announced: Set<Announcement>) -> List<Announcement> {
   claim every route: Announcement { result.has(route) == announced.has(route) }
   claim result.all_distinct(route => route)
+  claim are_in_order(result)
 
   announced.keys().sorted_by(
     route => (route.origin, Int(route.prefix.family), route.prefix.address, route.prefix.length)

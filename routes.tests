@@ -48,8 +48,15 @@ test "announcements sort by origin, family, address and length" {
     route(9, "200.0.0.0/8"),
     route(9, "::/0"),
     route(9, "::1/128"),
+    route(9, "::8000:0:0:0/65"),
     route(9, "0:0:0:1::/64"),
+    route(9, "8000::/1"),
     route(10, "0.0.0.0/0"),
+    route(65_535, "0.0.0.0/0"),
+    route(65_536, "0.0.0.0/0"),
+    route(0x7fff_ffff, "0.0.0.0/0"),
+    route(0x8000_0000, "0.0.0.0/0"),
+    route(0xffff_ffff, "0.0.0.0/0"),
   ]
 
   expect sorted(Set.of(routes.reversed())) == routes
