@@ -55,10 +55,21 @@ pub fn Prefix.new(family: Family, address: U128, length: Int) -> Prefix? {
 // Reads CIDR notation, such as 192.0.2.0/24 or 2001:db8::/32. An address by itself is a block of
 // that one address. Like `new`, this refuses a bit that's set after the length.
 pub fn Prefix.parse(text: Str) -> Prefix fails BadPrefix {
+  spec written = addr.parsed_cidr(text)
+  claim succeeds == (written is some((first, length)) and addr.is_network_start(first, length))
+  claim if succeeds {
+    written is some((first, length)) and result.is_block(first, length)
+  }
+
+  claim if fails BadPrefix { entry } { entry == text }
+  claim never panics
+
   Prefix.from_net(addr.parse_net(text) else fail BadPrefix { entry: text })
 }
 
 pub fn Prefix.from_net(net: addr.Net) -> Prefix {
+  claim result.is_block(net.first, net.prefix_length)
+
   made = match net.first {
     :v4(bits) => Prefix.new(:v4, U128 { high: u64(bits) << 32 }, net.prefix_length)
     :v6(high, low) => Prefix.new(:v6, U128 { high, low }, net.prefix_length)
@@ -68,12 +79,19 @@ pub fn Prefix.from_net(net: addr.Net) -> Prefix {
 }
 
 pub fn Prefix.net(self) -> addr.Net {
+  claim @is_block(result.first, result.prefix_length)
+  claim never panics
+
   first: addr.Addr = match @family {
     :v4 => :v4(u32(@address.high >> 32))
     :v6 => :v6(@address.high, @address.low)
   }
 
-  addr.Net.new(first, @length) else panic("a prefix's length suits its family")
+  net = addr.Net.new(first, @length) else panic("a prefix's length suits its family")
+  prove @is_block(first, @length)
+  proof is_a_network_start(self, first)
+  proof one_start_for_each_network(first, net.first, @length)
+  net
 }
 
 // Keeps the first `count` bits of an address, and clears the rest.
@@ -120,6 +138,14 @@ internal fn Prefix.halves(self) -> (Prefix, Prefix)? {
   lower = Prefix { family: @family, address: @address, length: @length + 1 }
   upper = Prefix { family: @family, address: @address.bit_or(next_bit), length: @length + 1 }
   (lower, upper)
+}
+
+// This is the block of that length that starts at one of std's addresses.
+pub spec fn Prefix.is_block(self, first: addr.Addr, length: Int) -> Bool {
+  @length == length and match first {
+    :v4(bits) => @family == :v4 and @address.high == bits * (1 << 32) and @address.low == 0
+    :v6(high, low) => @family == :v6 and @address.high == high and @address.low == low
+  }
 }
 
 // Compares the first `count` bits of two addresses, one bit at a time and with no mask.

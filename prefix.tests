@@ -45,7 +45,18 @@ test "a prefix prints as it was written" {
 test "text that isn't exactly one block is refused" {
   text =
     each("", "10.1.2.3/8", "10.0.0.0/33", "10.0.0/8", "10.0.0.0/-1", "2001:db8::1/64", "::/129")
-  expect Prefix.parse(text) fails BadPrefix { .. }
+  expect Prefix.parse(text) fails BadPrefix { entry } and entry == text
+}
+
+test "text with anything around or inside the block is refused, and kept as it was written" {
+  text = each(" 10.0.0.0/8", "10.0.0.0/8\n", "10.0.0.0/8-9", "010.0.0.0/8", "FE80::%eth0/64")
+  expect Prefix.parse(text) fails BadPrefix { entry } and entry == text
+}
+
+test "each part of an IPv6 address is read into its own bits" {
+  made = Prefix.parse("2001:DB8:1:2:3:4:5:0/112")
+  expect made.family == :v6 and made.length == 112
+  expect made.address == U128 { high: 0x2001_0db8_0001_0002, low: 0x0003_0004_0005_0000 }
 }
 
 expect v4(0x0a00_0000, 8) == Prefix.parse("10.0.0.0/8")

@@ -37,3 +37,34 @@ proof fn next_bit_chooses(start: U128, address: U128, count: Length) {
   claim leading_bits(address, count + 1) == start
     or leading_bits(address, count + 1) == start.bit_or(U128 { low: 1 }.shl(127 - count)) by bits
 }
+
+// The rest say why std's masking leaves a prefix's address as it is.
+proof fn is_a_network_start(block: Prefix, first: addr.Addr) {
+  require block.is_block(first, block.length)
+  claim addr.is_network_start(first, block.length)
+
+  match first {
+    :v4(bits) => v4_is_clear_after(block.address, bits, block.length)
+    :v6(_, _) => v6_is_clear_after(block.address, block.length)
+  }
+}
+
+proof fn v4_is_clear_after(address: U128, bits: u32, count: Length) {
+  require count <= 32, address.high == bits * (1 << 32), leading_bits(address, count) == address
+  claim count == 32 or u64(bits) <<% (32 + count) == 0 by bits
+}
+
+proof fn v6_is_clear_after(address: U128, count: Length) {
+  require leading_bits(address, count) == address
+  claim if count >= 64 {
+    count == 128 or address.low <<% (count - 64) == 0
+  } else {
+    address.low == 0 and address.high <<% count == 0
+  } by bits
+}
+
+proof fn one_start_for_each_network(a: addr.Addr, b: addr.Addr, length: Length) {
+  require addr.is_network_start(a, length), addr.is_network_start(b, length)
+  require addr.shares_prefix(a, length, b)
+  claim a == b
+}
