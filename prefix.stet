@@ -29,12 +29,18 @@ pub data BadPrefix { entry: Text }
 
 BadPrefix is Shown {
   fn text(self) -> Text {
+    claim appears_at(result, "\"" + @entry + "\" isn't a prefix", 0)
+
     "\"{@entry}\" isn't a prefix, such as 192.0.2.0/24 or 2001:db8::/32"
   }
 }
 
 Prefix is Shown {
-  fn text(self) -> Text { "{@net()}" }
+  fn text(self) -> Text {
+    claim result == @cidr_text()
+
+    "{@net()}"
+  }
 }
 
 // Returns the block of this length that starts at `address`. It's none if the family has no such
@@ -139,6 +145,9 @@ internal fn Prefix.halves(self) -> (Prefix, Prefix)? {
   upper = Prefix { family: @family, address: @address.bit_or(next_bit), length: @length + 1 }
   (lower, upper)
 }
+
+// The address as std writes it, which for IPv6 is by RFC 5952, and then a slash and the length.
+pub spec fn Prefix.cidr_text(self) -> [u8] { addr.text_of(@net().first) + "/" + decimal(@length) }
 
 // This is the block of that length that starts at one of std's addresses.
 pub spec fn Prefix.is_block(self, first: addr.Addr, length: Int) -> Bool {

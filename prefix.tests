@@ -53,6 +53,11 @@ test "text with anything around or inside the block is refused, and kept as it w
   expect Prefix.parse(text) fails BadPrefix { entry } and entry == text
 }
 
+test "a refusal quotes the text, and shows what a prefix looks like" {
+  expect Prefix.parse("10.1.2.3/8") fails problem
+    and "{problem}" == `"10.1.2.3/8" isn't a prefix, such as 192.0.2.0/24 or 2001:db8::/32`
+}
+
 test "each part of an IPv6 address is read into its own bits" {
   made = Prefix.parse("2001:DB8:1:2:3:4:5:0/112")
   expect made.family == :v6 and made.length == 112

@@ -8,7 +8,11 @@ pub type Origin = u32
 pub data Announcement { origin: Origin, prefix: Prefix }
 
 Announcement is Shown {
-  fn text(self) -> Text { "AS{@origin} {@prefix}" }
+  fn text(self) -> Text {
+    claim result == "AS" + decimal(@origin) + " " + @prefix.cidr_text()
+
+    "AS{@origin} {@prefix}"
+  }
 }
 
 // Lets `origin` announce `prefix`, and any block inside it that's no longer than `max_length`.
@@ -16,7 +20,11 @@ pub data Authorization { origin: Origin, prefix: Prefix, max_length: Length }
   where prefix.length <= max_length <= prefix.family.width
 
 Authorization is Shown {
-  fn text(self) -> Text { "AS{@origin} {@prefix}-{@max_length}" }
+  fn text(self) -> Text {
+    claim result == "AS" + decimal(@origin) + " " + @prefix.cidr_text() + "-" + decimal(@max_length)
+
+    "AS{@origin} {@prefix}-{@max_length}"
+  }
 }
 
 // Returns whether this authorization makes the announcement valid, by the rule of RFC 6811.

@@ -63,3 +63,17 @@ test "announcements sort by origin, family, address and length" {
 }
 
 expect "{route(64500, "2001:db8::/32")}" == "AS64500 2001:db8::/32"
+
+test "an origin prints as one unsigned number, whatever its size" {
+  (origin, name): (Origin, Str) = each(
+    (0, "AS0"),
+    (65_535, "AS65535"),
+    (65_536, "AS65536"),
+    (0x8000_0000, "AS2147483648"),
+    (0xffff_ffff, "AS4294967295"),
+  )
+
+  roa = Authorization { origin, prefix: Prefix.parse("2001:db8::/32"), max_length: 128 }
+  expect "{roa}" == "{name} 2001:db8::/32-128"
+  expect "{route(origin, "192.0.2.0/24")}" == "{name} 192.0.2.0/24"
+}
