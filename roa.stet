@@ -36,6 +36,16 @@ pub fn minimize<E>(
   origins: [Origin],
   announced_by: readonly fn(Origin) -> List<Prefix> fails E,
 ) -> Plan fails E {
+  // The plan is exact for the answers that the lookup gave, wherever it got them.
+  claim if succeeds {
+    every route: Announcement {
+      result.admits(route) == (was_listed(route) and is_held(holdings, route.prefix))
+        and result.uncovered.has(route)
+          == (was_listed(route) and not is_held(holdings, route.prefix))
+    }
+  }
+
+  // The same, in a caller's own terms, for a lookup that depends only on the origin.
   claim if succeeds {
     every route: Announcement {
       is_announced = origins.has(route.origin) and announced_by(route.origin).has(route.prefix)
@@ -50,6 +60,12 @@ pub fn minimize<E>(
     every roa in result.authorizations { is_held(holdings, roa.prefix) }
   }
 
+  claim fails == look_up_one failed _
+  claim before look_up_one(origin, _) { is_due(origins, origin) }
+  claim if succeeds {
+    every origin in origins { look_up_one(origin) called }
+  }
+
   plan_for(holdings, look_up_all(origins, announced_by))
 }
 
@@ -58,24 +74,56 @@ fn look_up_all<E>(
   announced_by: readonly fn(Origin) -> List<Prefix> fails E,
 ) -> Set<Announcement> fails E {
   claim if succeeds {
+    every route: Announcement { result.has(route) == was_listed(route) }
+  }
+
+  claim if succeeds {
     every route: Announcement {
       result.has(route)
         == (origins.has(route.origin) and announced_by(route.origin).has(route.prefix))
     }
   }
 
+  claim fails == look_up_one failed _
+  claim before look_up_one(origin, _) { is_due(origins, origin) }
+  claim if succeeds {
+    every origin in origins { look_up_one(origin) called }
+  }
+
   var announced = Set<Announcement>()
   distinct = Set.of(origins).into_list()
   for at, origin in distinct {
+    invariant every route: Announcement { announced.has(route) == was_listed(route) }
     invariant every route: Announcement {
       announced.has(route)
         == (distinct[..at].has(route.origin) and announced_by(route.origin).has(route.prefix))
     }
 
-    add_origin(edit announced, origin, announced_by(origin))
+    invariant every other: Origin { look_up_one(other) called == distinct[..at].has(other) }
+    invariant look_up_one never failed
+
+    add_origin(edit announced, origin, look_up_one(origin, announced_by))
   }
 
   announced
+}
+
+// A claim can't ask about the calls of a parameter, so every lookup has to go through here.
+fn look_up_one<E>(
+  origin: Origin,
+  announced_by: readonly fn(Origin) -> List<Prefix> fails E,
+) -> List<Prefix> fails E {
+  announced_by(origin)
+}
+
+// The lookup for the announcement's origin listed its prefix.
+spec fn was_listed(route: Announcement) -> Bool {
+  any look_up_one(origin, _) returned blocks { origin == route.origin and blocks.has(route.prefix) }
+}
+
+// The caller gave this origin, it hasn't been looked up yet, and no lookup has failed.
+spec fn is_due(origins: [Origin], origin: Origin) -> Bool {
+  origins.has(origin) and look_up_one(origin) never called and look_up_one never failed
 }
 
 fn add_origin(edit announced: Set<Announcement>, origin: Origin, blocks: [Prefix]) {

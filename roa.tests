@@ -57,11 +57,13 @@ port Router {
   announced(origin: Origin) readonly within 5s -> routes(List<Prefix>) | down
 }
 
+// Origin n announces 10.n.0.0/16 and 11.n.0.0/16.
 type FakeRouter { down_for: Origin }
 
 FakeRouter is Router {
   fn announced(self, origin: Origin) -> Router.announced {
-    if origin == @down_for { :down } else { :routes([]) }
+    if origin == @down_for { return :down }
+    :routes(prefixes("10.{origin}.0.0/16 11.{origin}.0.0/16") catch e { panic("{e}") })
   }
 }
 
@@ -75,6 +77,12 @@ fn ask_router(origin: Origin) -> List<Prefix> {
 test "each origin is looked up once, in the order given" with Router = FakeRouter { down_for: 9 } {
   _ = minimize([], [3, 1, 3, 2, 1], ask_router)
   expect Router.announced.calls.map(call => call.args.origin) == [3, 1, 2]
+}
+
+test "a router's answers are planned for the origins that gave them"
+    with Router = FakeRouter { down_for: 9 } {
+  expect summary(minimize(prefixes("10.0.0.0/8"), [2, 1], ask_router))
+    == "[AS1 10.1.0.0/16-16, AS2 10.2.0.0/16-16] [AS1 11.1.0.0/16, AS2 11.2.0.0/16]"
 }
 
 test "a failed lookup gives the caller's failure, and no plan"
