@@ -32,6 +32,13 @@ pub proof fn is_in_one_half(whole: Prefix, inner: Prefix) {
   next_bit_chooses(whole.address, inner.address, whole.length)
 }
 
+// No block is empty.
+pub spec fn Prefix.first_single(self) -> Prefix {
+  claim result.length == @family.width and @covers(result)
+
+  Prefix { family: @family, address: @address, length: @family.width }
+}
+
 proof fn next_bit_chooses(start: U128, address: U128, count: Length) {
   require count < 128, leading_bits(address, count) == start
   claim leading_bits(address, count + 1) == start
