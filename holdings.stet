@@ -81,7 +81,6 @@ pub fn Holdings.contains(self, wanted: Prefix) -> Bool {
     }
 
     parent = block.parent() else return false
-    proof prefix.covering_is_transitive(parent, block, wanted)
     block = parent
   }
 

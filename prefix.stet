@@ -94,7 +94,6 @@ pub fn Prefix.net(self) -> addr.Net {
   }
 
   net = addr.Net.new(first, @length) else panic("a prefix's length suits its family")
-  prove @is_block(first, @length)
   proof is_a_network_start(self, first)
   proof one_start_for_each_network(first, net.first, @length)
   net

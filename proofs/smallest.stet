@@ -79,6 +79,8 @@ proof fn witness_pins_down(announced: Set<Announcement>, top: Announcement, roa:
   reaches_max_length(announced, roa, found)
   if roa.prefix.length < top.prefix.length {
     outer = Announcement { origin: roa.origin, prefix: roa.prefix }
+
+    // An authorization admits its own prefix.
     prove roa.admits(outer)
 
     // So `outer` reaches as far as the top, which is impossible.
@@ -86,6 +88,7 @@ proof fn witness_pins_down(announced: Set<Announcement>, top: Announcement, roa:
     prefix.blocks_nest(roa.prefix, top.prefix, found.prefix)
     top_is_outermost(announced, top, outer)
   } else {
+    // Both cover the witness, so the longer is inside the shorter.
     prefix.blocks_nest(top.prefix, roa.prefix, found.prefix)
   }
 }
@@ -136,9 +139,10 @@ proof fn positions_differ(
   require admit_exactly(rival, announced), is_top(announced, a), is_top(announced, b), a != b
   claim position_for(announced, rival, a) != position_for(announced, rival, b)
 
+  has_a_position(announced, rival, a)  // The authorization there admits a's witness.
+  has_a_position(announced, rival, b)  // Likewise for b.
+
   // If they shared a position, the authorization there would admit both witnesses.
-  has_a_position(announced, rival, a)
-  has_a_position(announced, rival, b)
   at = position_for(announced, rival, a)
   if at == position_for(announced, rival, b) { admits_one_witness(announced, a, b, rival[at]) }
 }
