@@ -53,6 +53,11 @@ test "both lists keep 32-bit origins apart, and sort them by all their bits" {
   expect plan.uncovered.map(route => route.origin) == [2, 65_538, 0x8000_0001, 0xffff_0000]
 }
 
+test "the lookup is asked about all 32 bits of an origin" {
+  expect plan_of("10.0.0.0/8", [65_537], ["1 10.1.0.0/16", "65537 10.2.0.0/16"])
+    == "[AS65537 10.2.0.0/16-16] []"
+}
+
 port Router {
   announced(origin: Origin) readonly within 5s -> routes(List<Prefix>) | down
 }
