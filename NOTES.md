@@ -31,4 +31,6 @@
   authorization for it as "don't route this".
 - An IPv4-mapped prefix, such as ::ffff:10.0.0.0/104, is IPv6, and no IPv4 holding covers it.
 - An address that's written with no length is a block of that one address.
+- A prefix's text is refused if it has spaces around it, a zone such as %eth0, or a leading zero in
+  an IPv4 number or in the length.
 - Origins are looked up in the order given, and the first lookup that fails is the last.

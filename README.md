@@ -61,7 +61,7 @@ Both lists are sorted by origin, then IPv4 before IPv6, then by address and leng
 million announcements takes about 1.3 seconds and 280 MB.
 
 ## What's proved
-For any holdings, and any announcements that the lookup gives:
+For any holdings, and whatever the lookup answers, even if it asks a router:
 - Every announcement inside the holdings is covered by an authorization for its origin.
 - No authorization admits a block that its origin doesn't announce. That includes its own prefix, so
   two announced /24s aren't joined under an unannounced /23 ([NOTES.md](NOTES.md) says why).
@@ -69,19 +69,45 @@ For any holdings, and any announcements that the lookup gives:
 - `uncovered` has exactly the announcements with an address outside the holdings.
 - No shorter list of authorizations admits the same announcements. So no two could be replaced by
   one without losing an announcement, or admitting a block that's unannounced or not held.
+- Both lists are sorted, and neither has the same origin and prefix twice.
+- Each of your origins is looked up once, and no other is. `minimize` fails just when a lookup does,
+  and looks up nothing after that.
+
+For any prefix and any authorization:
 - One prefix covers another just when it's of the same family, is no longer, and its leading bits
   equal the other's, compared one at a time.
-- The package's own loops end, and its indexes and arithmetic can't panic.
+- An authorization admits an announcement just when the origin and the family are the same, the
+  length is between its own and its maximum, and the leading bits are equal in the same way.
+- An authorization prints as its whole origin, its prefix and its maximum length, and an
+  announcement as its origin and its prefix. A printed prefix reads back as the same prefix.
+- `Prefix.parse` accepts just an address, or CIDR notation with no bit set after the length, and
+  returns that block. Otherwise its `BadPrefix` holds the whole text, and its message quotes that.
+- Converting from or to an `addr.Net` keeps the family, the address and the length.
 
-The step that gathers the lookup's answers is proved for lookups that depend only on the origin.
-With one that asks a router or can fail, that step is only tested. All that follows it is proved
-for any answers.
+The package's own loops end, and its indexes and arithmetic can't panic. Nor can `Prefix.parse`,
+`prefix.net()`, or `minimize` with a lookup that reads a Map. The laws that join several functions
+are in [proved.stet](proved.stet).
+
+## Where the proofs stop
+- They can't know whether your lookup tells the truth, or whether you've listed every origin.
+- They see the lookup through a one-line helper, `look_up_one`. That it passes the origin in and the
+  answer out unchanged is proved for a lookup that depends only on the origin, and is only tested
+  with one that asks a router. The claims on how often it's called suppose that the lookup doesn't
+  itself call `minimize`.
+- They rely on std's claims, and take the way that an address is written from std's `addr`.
+- They say nothing of time or memory.
+
+## What's checked at run time
+- `Prefix.from_net` checks on every call that it was given a valid network, and panics if not. std's
+  constructors only make valid ones, but the type doesn't say so.
+- If you build an `Authorization` yourself, it panics unless the maximum length is between the
+  prefix's length and the family's width.
 
 ## What's only tested
-- Reading and printing prefixes, and converting them from and to `addr.Net`. A conversion checks
-  that its result is a valid prefix on every call.
-- The order of the two lists, that `uncovered` has no repeats, and that each origin is looked up once.
-- That `admits`, which the proofs take as the meaning of an authorization, is the usual rule.
+- That origins are looked up in the order given, and that a lookup's failure reaches you unchanged.
+- The examples at the end of a `BadPrefix`'s message.
+- That the example above prints what's shown, and that a lookup that writes a file doesn't compile.
+- That a plan for 1.5 million announcements finishes. Its time and memory were measured by hand.
 
 The tests also compare `minimize` with a search through all the sets of authorizations, for every
 subset of a tree of 15 blocks.
