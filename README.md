@@ -70,8 +70,10 @@ For any holdings, and whatever the lookup answers, even if it asks a router:
 - No shorter list of authorizations admits the same announcements. So no two could be replaced by
   one without losing an announcement, or admitting a block that's unannounced or not held.
 - Both lists are sorted, and neither has the same origin and prefix twice.
-- Each of your origins is looked up once, and no other is. `minimize` fails just when a lookup does,
-  and looks up nothing after that.
+
+For a lookup that reads any Map, and fails for an origin that isn't in it:
+- Each of your origins is looked up once, in the order given, and no other is.
+- `minimize` fails just when a lookup does, with the same failure, and looks up nothing after that.
 
 For any prefix and any authorization:
 - One prefix covers another just when it's of the same family, is no longer, and its leading bits
@@ -92,8 +94,8 @@ are in [proved.stet](proved.stet).
 - They can't know whether your lookup tells the truth, or whether you've listed every origin.
 - They see the lookup through a one-line helper, `look_up_one`. That it passes the origin in and the
   answer out unchanged is proved for a lookup that depends only on the origin, and is only tested
-  with one that asks a router. The claims on how often it's called suppose that the lookup doesn't
-  itself call `minimize`.
+  with one that asks a router. `minimize`'s own claims on how often it's called only count the
+  helper's calls, and suppose that the lookup doesn't itself call `minimize`.
 - They rely on std's claims, and take the way that an address is written from std's `addr`.
 - They say nothing of time or memory.
 
@@ -104,7 +106,7 @@ are in [proved.stet](proved.stet).
   prefix's length and the family's width.
 
 ## What's only tested
-- That origins are looked up in the order given, and that a lookup's failure reaches you unchanged.
+- That a lookup that uses a port is called in the same way as one that reads a Map.
 - The examples at the end of a `BadPrefix`'s message.
 - That the example above prints what's shown, and that a lookup that writes a file doesn't compile.
 - That a plan for 1.5 million announcements finishes. Its time and memory were measured by hand.

@@ -26,6 +26,41 @@ pub fn plan_from_table(holdings: [Prefix], table: Map<Origin, List<Prefix>>) -> 
   roa.minimize(holdings, table.keys(), origin => table.get(origin) else [])
 }
 
+// `minimize`'s own claims only see the lookups that go through its helper. These see every call
+// that reaches the caller's lookup, here one that fails for an origin that isn't in its table.
+pub fn plan_from_partial_table(
+  holdings: [Prefix],
+  origins: [Origin],
+  table: Map<Origin, List<Prefix>>,
+) -> Plan {
+  // Each of the caller's origins is looked up once, and no other is.
+  claim before look_up(_, origin) { origins.has(origin) and look_up(_, origin) never called }
+  claim if succeeds {
+    every origin in origins { look_up(_, origin) called }
+  }
+
+  // They're looked up in the order given.
+  claim before look_up(_, origin) {
+    every at in 0..origins.size {
+      if not origins[..=at].has(origin) { look_up(_, origins[at]) called }
+    }
+  }
+
+  // A failure is never hidden behind a partial plan, or made up. It's the last lookup, and it
+  // reaches the caller unchanged.
+  claim fails == look_up failed _
+  claim before look_up(_, _) { look_up never failed }
+  claim if fails NoRoutes(problem) { look_up failed problem }
+
+  roa.minimize(holdings, origins, origin => look_up(table, origin))
+}
+
+pub data NoRoutes { origin: Origin }
+
+fn look_up(table: Map<Origin, List<Prefix>>, origin: Origin) -> List<Prefix> {
+  table.get(origin) else fail NoRoutes { origin }
+}
+
 // What's printed for a prefix is read back as the same prefix.
 pub proof fn prefix_reads_back(block: Prefix) {
   claim Prefix.parse("{block}") == block
