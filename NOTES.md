@@ -12,6 +12,10 @@
 3. **May an authorization reach outside the holdings, if that saves one?** SPEC.md's first two rules
    don't forbid it, where a larger block is announced but only parts of it are held. Here it never
    does, since the operator couldn't sign it.
+4. **Should the lookup be able to ask a router itself?** It's a `readonly fn`, as SPEC.md advises,
+   and Stet lets no such function make an HTTP call, open a connection or run a program. So a caller
+   has to fetch the routes first. A plain `fn` would allow all three, but could also change the
+   routes that it reads.
 
 ## Rules that must always hold
 1. Everything that I announce inside my holdings is covered by an authorization for its origin.

@@ -44,6 +44,10 @@ publishing the plan may make its routes invalid.
 
 The lookup is a `readonly fn`, so it can read a file or a table but can't change one. It's called
 once for each origin. If it fails, `minimize` fails in the same way, and returns no partial plan.
+
+A `readonly fn` can't use the network or run a program either, even just to read. So ask your
+routers first, put their answers in a Map, and call
+`roa.minimize(holdings, table.keys(), origin => table[origin])`.
 [demo/main.stet](demo/main.stet) is another program to start from.
 
 | Name | What it is |
@@ -61,7 +65,7 @@ Both lists are sorted by origin, then IPv4 before IPv6, then by address and leng
 million announcements takes about 1.3 seconds and 280 MB.
 
 ## What's proved
-For any holdings, and whatever the lookup answers, even if it asks a router:
+For any holdings, and whatever the lookup answers, even if it reads a file that's changing:
 - Every announcement inside the holdings is covered by an authorization for its origin.
 - No authorization admits a block that its origin doesn't announce. That includes its own prefix, so
   two announced /24s aren't joined under an unannounced /23 ([NOTES.md](NOTES.md) says why).
@@ -94,7 +98,7 @@ are in [proved.stet](proved.stet).
 - They can't know whether your lookup tells the truth, or whether you've listed every origin.
 - They see the lookup through a one-line helper, `look_up_one`. That it passes the origin in and the
   answer out unchanged is proved for a lookup that depends only on the origin, and is only tested
-  with one that asks a router. `minimize`'s own claims on how often it's called only count the
+  with one that uses a port. `minimize`'s own claims on how often it's called only count the
   helper's calls, and suppose that the lookup doesn't itself call `minimize`.
 - They rely on std's claims, and take the way that an address is written from std's `addr`.
 - They say nothing of time or memory.
@@ -108,7 +112,8 @@ are in [proved.stet](proved.stet).
 ## What's only tested
 - That a lookup that uses a port is called in the same way as one that reads a Map.
 - The examples at the end of a `BadPrefix`'s message.
-- That the example above prints what's shown, and that a lookup that writes a file doesn't compile.
+- That the example above prints what's shown, and that a lookup doesn't compile if it writes a file,
+  uses the network or runs a program.
 - That a plan for 1.5 million announcements finishes. Its time and memory were measured by hand.
 
 The tests also compare `minimize` with a search through all the sets of authorizations, for every

@@ -4,7 +4,7 @@ import roa { Announcement, Origin, Prefix }
 
 const holdings = "198.18.0.0/15 2001:db8::/32"
 
-// A real lookup would ask the routers, or read a dump of their tables.
+// A real lookup would read a dump of the routers' tables, or a Map that was filled from them.
 fn announced_by(origin: Origin) -> List<Prefix> {
   match origin {
     64500 => prefixes("198.18.0.0/22 198.18.0.0/23 198.18.2.0/23 198.18.3.0/24 2001:db8::/32")

@@ -19,26 +19,44 @@ test -s expected.txt
 stet run example.stet > printed.txt
 diff expected.txt printed.txt
 
-# Writes a program whose lookup runs this statement first.
+# Writes a program whose lookup runs a statement first. Takes the module that it needs, and then the
+# statement.
 program_with() {
   cat <<END
-import io
+import $1
 import roa
 
 fn main() {
   _ = roa.minimize([], [1], _ => {
-    $1
+    $2
     []
   })
 }
 END
 }
 
+expect_refusal() {
+  program_with "$1" "$2" > refused.stet
+  if stet check refused.stet > refusal.txt 2>&1; then exit 1; fi
+  grep 'effect-not-allowed.*only allowed to read' refusal.txt
+}
+
 echo "A lookup may read a file."
-program_with '_ = io.read("routes.txt")' > reads.stet
+program_with io '_ = io.read("routes.txt")' > reads.stet
 stet check reads.stet
 
 echo "A lookup that changes a file is refused."
-program_with 'io.save("routes.txt", "")' > writes.stet
-if stet check writes.stet > refusal.txt 2>&1; then exit 1; fi
-grep 'effect-not-allowed.*only allowed to read' refusal.txt
+expect_refusal io 'io.save("routes.txt", "")'
+
+echo "So is one that asks a router, by HTTP or by running a program."
+expect_refusal web '_ = web.get_text("https://router.example/routes")'
+expect_refusal exec '_ = exec.run("birdc show route")'
+
+echo "The README's way round that compiles."
+call=$(sed -n 's/^`\(roa\.minimize(.*)\)`\.$/\1/p' "$package/README.md")
+cat > fetched.stet <<END
+import roa { Origin, Plan, Prefix }
+
+pub fn plan(holdings: [Prefix], table: Map<Origin, List<Prefix>>) -> Plan { $call }
+END
+stet check fetched.stet
