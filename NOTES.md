@@ -16,6 +16,15 @@
    and Stet lets no such function make an HTTP call, open a connection or run a program. So a caller
    has to fetch the routes first. A plain `fn` would allow all three, but could also change the
    routes that it reads.
+5. **Should origin 0 be refused?** Here an origin is any 32-bit number, so a route that's listed for
+   0 gets `AS0 10.0.0.0/24-24`, and counts as covered. But validators read that as "don't route
+   this" (RFC 6483). No real route has that origin, yet a caller that uses 0 for "local" or "unknown"
+   would take a live block off the Internet by publishing the plan. `minimize` could fail instead,
+   which would also stop a caller that wants such authorizations for unused space.
+6. **Should an address with no length be refused?** Here it's a block of that one address. But some
+   routers leave out a classful length, and print 192.0.2.0 for 192.0.2.0/24. That's authorized as a
+   /32, so the live /24 isn't covered, and isn't listed as uncovered. Refusing it would catch that,
+   and would make callers write /32 or /128 on a host route.
 
 ## Rules that must always hold
 1. Everything that I announce inside my holdings is covered by an authorization for its origin.
@@ -31,10 +40,6 @@
   `10.0.2.0/23-24` do.
 - An announcement that's only partly held is uncovered as a whole, and isn't split.
 - A block that several origins announce gets an authorization for each.
-- An origin is any 32-bit number. 0 gets no special treatment, though validators read an
-  authorization for it as "don't route this".
 - An IPv4-mapped prefix, such as ::ffff:10.0.0.0/104, is IPv6, and no IPv4 holding covers it.
-- An address that's written with no length is a block of that one address.
 - A prefix's text is refused if it has spaces around it, a zone such as %eth0, or a leading zero in
   an IPv4 number or in the length.
-- Origins are looked up in the order given, and the first lookup that fails is the last.

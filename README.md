@@ -42,6 +42,9 @@ not held: AS64501 192.0.2.0/24
 **List every origin that announces your addresses.** One that's left out gets no authorization, and
 publishing the plan may make its routes invalid.
 
+**Don't use origin 0 for "local" or "unknown".** It's planned like any other, and `admits` says yes,
+but validators read an authorization for AS0 as "don't route this".
+
 The lookup is a `readonly fn`, so it can read a file or a table but can't change one. It's called
 once for each origin. If it fails, `minimize` fails in the same way, and returns no partial plan.
 
@@ -56,7 +59,7 @@ routers first, put their answers in a Map, and call
 | `plan.authorizations` | Each has an `origin`, a `prefix` and a `max_length`. |
 | `plan.uncovered` | The announcements that aren't wholly inside the holdings, each with an `origin` and a `prefix`. |
 | `plan.admits(announcement)` | Whether the plan makes it valid. An authorization has `admits` too. |
-| `Prefix.parse(text)` | Reads CIDR notation. It fails with `BadPrefix` for anything else, such as 10.1.2.3/8. |
+| `Prefix.parse(text)` | Reads CIDR notation. An address with no length is that one address, and never a classful network. It fails with `BadPrefix` for anything else, such as 10.1.2.3/8. |
 | `Prefix.from_net(net)`, `prefix.net()` | Convert from and to std's `addr.Net`. |
 | `Prefix.new(family, address, length)` | Takes a `U128`, with an IPv4 address in its top 32 bits. It returns none for a bad length, or a bit that's set after it. |
 | `prefix.covers(other)` | Whether all of `other` is inside `prefix`. |

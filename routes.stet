@@ -27,7 +27,8 @@ Authorization is Shown {
   }
 }
 
-// Returns whether this authorization makes the announcement valid, by the rule of RFC 6811.
+// Returns whether this authorization makes the announcement valid, by the rule of RFC 6811. That
+// supposes that no route has origin 0, and this doesn't check it.
 pub fn Authorization.admits(self, route: Announcement) -> Bool {
   // Every proof about a plan rests on this function, so its claim doesn't use `covers` or a mask.
   claim result
