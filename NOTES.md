@@ -7,6 +7,8 @@
    would then demand it. But a forged 10.0.0.0/23 would look valid, and RFC 9319 asks for
    authorizations that admit only what's announced. So the answer here is no: two authorizations
    are returned, and "smallest" means smallest among the sets that admit nothing unannounced.
+   **That breaks the fourth rule as it's written,** so either the rule or this answer should change.
+   A forged /23 would draw traffic wherever one of the /24s is withdrawn or filtered.
 2. **Is a block inside the holdings if it takes several of them to fill it?** Here it is, as it
    would be in a resource certificate: whoever holds both /24s of a /23 holds the /23.
 3. **May an authorization reach outside the holdings, if that saves one?** SPEC.md's first two rules

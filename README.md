@@ -98,6 +98,8 @@ The package's own loops end, and its indexes and arithmetic can't panic. Nor can
 are in [proved.stet](proved.stet).
 
 ## Where the proofs stop
+- "Smallest" is among the sets that admit nothing unannounced or not held. SPEC.md's fourth rule, to
+  the letter, would join those two /24s, so the package doesn't keep it in that case.
 - They can't know whether your lookup tells the truth, or whether you've listed every origin.
 - They see the lookup through a one-line helper, `look_up_one`. That it passes the origin in and the
   answer out unchanged is proved for a lookup that depends only on the origin, and is only tested
