@@ -65,7 +65,8 @@ routers first, put their answers in a Map, and call
 | `prefix.covers(other)` | Whether all of `other` is inside `prefix`. |
 
 Both lists are sorted by origin, then IPv4 before IPv6, then by address and length. A plan for 1.5
-million announcements takes about 1.3 seconds and 280 MB.
+million announcements takes about 1.3 seconds and 280 MB. `plan.admits` tries each authorization in
+turn, so it suits spot checks: 80,000 calls on a plan of 80,000 take about 7 seconds.
 
 ## What's proved
 For any holdings, and whatever the lookup answers, even if it reads a file that's changing:
