@@ -20,9 +20,9 @@
    routes that it reads.
 5. **Should origin 0 be refused?** Here an origin is any 32-bit number, so a route that's listed for
    0 gets `AS0 10.0.0.0/24-24`, and counts as covered. But validators read that as "don't route
-   this" (RFC 6483). No real route has that origin, yet a caller that uses 0 for "local" or "unknown"
-   would take a live block off the Internet by publishing the plan. `minimize` could fail instead,
-   which would also stop a caller that wants such authorizations for unused space.
+   this" (RFC 6483). No real route has that origin, yet a caller that uses 0 for "local" or
+   "unknown" would take a live block off the Internet by publishing the plan. `minimize` could fail
+   instead, which would also stop a caller that wants such authorizations for unused space.
 6. **Should an address with no length be refused?** Here it's a block of that one address. But some
    routers leave out a classful length, and print 192.0.2.0 for 192.0.2.0/24. That's authorized as a
    /32, so the live /24 isn't covered, and isn't listed as uncovered. Refusing it would catch that,
