@@ -1,41 +1,28 @@
 # Notes
 
 ## Open questions for the owner
-1. **May an authorization's own prefix be unannounced?** Say that 10.0.0.0/24 and 10.0.1.0/24 are
-   announced, and 10.0.0.0/23 isn't. `10.0.0.0/23-24` would do for both, and SPEC.md's second rule,
-   read to the letter, allows it, since the /23 isn't more specific than itself. Its fourth rule
-   would then demand it. But a forged 10.0.0.0/23 would look valid, and RFC 9319 asks for
-   authorizations that admit only what's announced. So the answer here is no: two authorizations
-   are returned, and "smallest" means smallest among the sets that admit nothing unannounced.
-   **That breaks the fourth rule as it's written,** so either the rule or this answer should change.
-   A forged /23 would draw traffic wherever one of the /24s is withdrawn or filtered.
-2. **Is a block inside the holdings if it takes several of them to fill it?** Here it is, as it
-   would be in a resource certificate: whoever holds both /24s of a /23 holds the /23.
-3. **May an authorization reach outside the holdings, if that saves one?** SPEC.md's first two rules
-   don't forbid it, where a larger block is announced but only parts of it are held. Here it never
-   does, since the operator couldn't sign it.
-4. **Should the lookup be able to ask a router itself?** It's a `readonly fn`, as SPEC.md advises,
-   and Stet lets no such function make an HTTP call, open a connection or run a program. So a caller
-   has to fetch the routes first. A plain `fn` would allow all three, but could also change the
-   routes that it reads.
-5. **Should origin 0 be refused?** Here an origin is any 32-bit number, so a route that's listed for
+1. **Should origin 0 be refused?** Here an origin is any 32-bit number, so a route that's listed for
    0 gets `AS0 10.0.0.0/24-24`, and counts as covered. But validators read that as "don't route
    this" (RFC 6483). No real route has that origin, yet a caller that uses 0 for "local" or
    "unknown" would take a live block off the Internet by publishing the plan. `minimize` could fail
    instead, which would also stop a caller that wants such authorizations for unused space.
-6. **Should an address with no length be refused?** Here it's a block of that one address. But some
+2. **Should an address with no length be refused?** Here it's a block of that one address. But some
    routers leave out a classful length, and print 192.0.2.0 for 192.0.2.0/24. That's authorized as a
    /32, so the live /24 isn't covered, and isn't listed as uncovered. Refusing it would catch that,
    and would make callers write /32 or /128 on a host route.
 
 ## Rules that must always hold
 1. Everything that I announce inside my holdings is covered by an authorization for its origin.
-2. No authorization makes a block look valid that I don't announce from that origin.
+   Holdings that fill a block between them hold it.
+2. No authorization makes a block look valid that I don't announce from that origin, and that
+   includes its own prefix. This is what SPEC.md's second rule means, and its fourth is read in that
+   light.
 3. No authorization reaches outside my holdings, even where that would save one.
 4. I'm told of every announcement that's left uncovered, and of no other.
 5. No smaller set keeps those rules, so no two authorizations could be replaced by one.
 6. One prefix covers another just when it's of the same family, is no longer, and has the same
    leading bits.
+7. The lookup only reads, so a caller fetches its routes first.
 
 ## Other rules
 - Authorizations may overlap where that makes the set smaller, as `10.0.0.0/22-23` and

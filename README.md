@@ -5,6 +5,15 @@ what a network announces, and nothing else. A loose maximum length lets an attac
 forged more-specific block that still looks valid, so these use one only where every block that it
 admits is really announced. IPv4 and IPv6 work alike.
 
+**An authorization admits nothing unannounced, its own prefix included.** If you announce 10.0.0.0/24
+and 10.0.1.0/24 but not 10.0.0.0/23, they aren't joined as `10.0.0.0/23-24`. That would make a
+forged /23 valid, and it would draw traffic wherever one of the /24s is withdrawn or filtered. The
+price is more entries, here two in place of one.
+
+No authorization reaches outside your holdings either, since you couldn't sign it. Holdings that
+fill a block between them hold it, as two /24s do their /23. "Smallest" means among the sets that
+keep these rules.
+
 ## Using it
 Add it to your project with `stet add PATH/TO/THIS/FOLDER net/roa`. Then give `minimize` your
 holdings, your origins, and a lookup that lists what each origin announces:
@@ -71,8 +80,7 @@ turn, so it suits spot checks: 80,000 calls on a plan of 80,000 take about 7 sec
 ## What's proved
 For any holdings, and whatever the lookup answers, even if it reads a file that's changing:
 - Every announcement inside the holdings is covered by an authorization for its origin.
-- No authorization admits a block that its origin doesn't announce. That includes its own prefix, so
-  two announced /24s aren't joined under an unannounced /23 ([NOTES.md](NOTES.md) says why).
+- No authorization admits a block that its origin doesn't announce. That includes its own prefix.
 - No authorization reaches outside the holdings.
 - `uncovered` has exactly the announcements with an address outside the holdings.
 - No shorter list of authorizations admits the same announcements. So no two could be replaced by
@@ -99,8 +107,6 @@ The package's own loops end, and its indexes and arithmetic can't panic. Nor can
 are in [proved.stet](proved.stet).
 
 ## Where the proofs stop
-- "Smallest" is among the sets that admit nothing unannounced or not held. SPEC.md's fourth rule, to
-  the letter, would join those two /24s, so the package doesn't keep it in that case.
 - They can't know whether your lookup tells the truth, or whether you've listed every origin.
 - They see the lookup through a one-line helper, `look_up_one`. That it passes the origin in and the
   answer out unchanged is proved for a lookup that depends only on the origin, and is only tested

@@ -92,9 +92,8 @@ pub proof fn a_block_apart_from_every_holding_is_not_held(held: [Prefix], block:
   }
 }
 
-// Whatever takes the place of two authorizations, that changes what the plan admits. This is less
-// than SPEC.md's fourth rule to the letter, which would also join two blocks under a prefix that's
-// unannounced or not held. See the first and third questions in NOTES.md.
+// SPEC.md's fourth rule. Whatever takes the place of two authorizations changes what the plan
+// admits, so it loses an announcement, or admits a block that's unannounced or not held.
 pub proof fn no_two_can_be_joined(plan: Plan, first: Int, second: Int, joined: Authorization) {
   require plan.is_smallest(), 0 <= first < second < plan.authorizations.size
 

@@ -40,6 +40,20 @@ test "an authorization can span neighboring holdings" {
     == "[AS1 10.0.0.0/8-9] []"
 }
 
+test "blocks aren't joined under a prefix that isn't announced, though that takes more entries" {
+  announced = prefixes("10.0.0.0/22 10.0.0.0/24 10.0.1.0/24 10.0.2.0/24 10.0.3.0/24")
+  plan = minimize(prefixes("10.0.0.0/8"), [64500], _ => announced)
+  expect plan.authorizations.map(roa => "{roa}") == [
+    "AS64500 10.0.0.0/22-22",
+    "AS64500 10.0.0.0/24-24",
+    "AS64500 10.0.1.0/24-24",
+    "AS64500 10.0.2.0/24-24",
+    "AS64500 10.0.3.0/24-24",
+  ]
+
+  expect not plan.admits(Announcement { origin: 64500, prefix: Prefix.parse("10.0.0.0/23") })
+}
+
 test "repeats count once" {
   expect plan_of("10.0.0.0/8 10.0.0.0/8", [1, 1], ["1 10.0.0.0/8 ::/0 10.0.0.0/8 ::/0"])
     == "[AS1 10.0.0.0/8-8] [AS1 ::/0]"
