@@ -109,3 +109,39 @@ test "a failed lookup gives the caller's failure, and no plan"
   expect minimize([], [1, 2, 3], ask_router) fails RouterDown { origin: 2 }
   expect Router.announced.calls.size == 2
 }
+
+test "a route listed for origin 0 is refused, before any lookup"
+    with Router = FakeRouter { down_for: 9 } {
+  Router.announced.answer_next(:routes(prefixes("10.1.0.0/16")))
+  Router.announced.answer_next(:routes(prefixes("10.0.0.0/24")))
+  expect minimize(prefixes("10.0.0.0/8"), [64500, 0], ask_router) fails _
+  expect Router.announced never called
+}
+
+test "origin 0 is refused even if it has no routes, and ahead of the lookup's own failure" {
+  lookup_fails = (minimize([], [64500, 0], only_origin_0_answers) fails RouterDown { .. })
+  expect minimize([], [64500, 0], only_origin_0_answers) fails _ and not lookup_fails
+  expect minimize([], [64500], only_origin_0_answers) fails RouterDown { origin: 64500 }
+}
+
+fn only_origin_0_answers(origin: Origin) -> List<Prefix> {
+  if origin != 0 { fail RouterDown { origin } }
+  []
+}
+
+test "the lowest and highest origins are planned, and the plan admits nothing from origin 0" {
+  block = Prefix.parse("10.0.0.0/24")
+  plan = minimize(prefixes("10.0.0.0/8"), [1, 4_294_967_295], _ => [block])
+  expect summary(plan) == "[AS1 10.0.0.0/24-24, AS4294967295 10.0.0.0/24-24] []"
+  expect not plan.admits(Announcement { origin: 0, prefix: block })
+}
+
+test "an authorization for AS0 can be built and printed, but admits nothing" {
+  roa = Authorization { origin: 0, prefix: Prefix.parse("10.0.0.0/23"), max_length: 24 }
+  expect "{roa}" == "AS0 10.0.0.0/23-24"
+
+  block = Prefix.parse(each("10.0.0.0/23", "10.0.1.0/24"))
+  route = Announcement { origin: each(0, 64500), prefix: block }
+  expect not roa.admits(route)
+  expect not Plan { authorizations: [roa], uncovered: [] }.admits(route)
+}
