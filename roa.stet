@@ -60,6 +60,11 @@ pub fn minimize<E>(
     every roa in result.authorizations { is_held(holdings, roa.prefix) }
   }
 
+  // Publishing the plan never tells validators not to route a block.
+  claim if succeeds {
+    every roa in result.authorizations { roa.origin != 0 }
+  }
+
   claim fails == look_up_one failed _
   claim before look_up_one(origin, _) { is_due(origins, origin) }
   claim if succeeds {
@@ -177,6 +182,7 @@ fn plan_for(holdings: [Prefix], announced: Set<Announcement>) -> Plan {
 // Returns whether publishing the plan would make this announcement valid.
 pub fn Plan.admits(self, route: Announcement) -> Bool {
   claim result == any roa in @authorizations { roa.admits(route) }
+  claim if result { route.origin != 0 }
 
   @authorizations.any(roa => roa.admits(route))
 }

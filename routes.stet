@@ -37,6 +37,10 @@ pub fn Authorization.admits(self, route: Announcement) -> Bool {
       and @prefix.length <= route.prefix.length <= @max_length
       and start_alike(@prefix.address, route.prefix.address, @prefix.length))
 
+  // A validator drops a route from origin 0 (RFC 7607), and reads an authorization for AS0 as
+  // "don't route this" (RFC 6483).
+  claim if result { route.origin != 0 and @origin != 0 }
+
   @origin == route.origin and @prefix.covers(route.prefix) and route.prefix.length <= @max_length
 }
 
