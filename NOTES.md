@@ -1,12 +1,7 @@
 # Notes
 
 ## Open questions for the owner
-1. **Should origin 0 be refused?** Here an origin is any 32-bit number, so a route that's listed for
-   0 gets `AS0 10.0.0.0/24-24`, and counts as covered. But validators read that as "don't route
-   this" (RFC 6483). No real route has that origin, yet a caller that uses 0 for "local" or
-   "unknown" would take a live block off the Internet by publishing the plan. `minimize` could fail
-   instead, which would also stop a caller that wants such authorizations for unused space.
-2. **Should an address with no length be refused?** Here it's a block of that one address. But some
+1. **Should an address with no length be refused?** Here it's a block of that one address. But some
    routers leave out a classful length, and print 192.0.2.0 for 192.0.2.0/24. That's authorized as a
    /32, so the live /24 isn't covered, and isn't listed as uncovered. Refusing it would catch that,
    and would make callers write /32 or /128 on a host route.
@@ -23,6 +18,8 @@
 6. One prefix covers another just when it's of the same family, is no longer, and has the same
    leading bits.
 7. The lookup only reads, so a caller fetches its routes first.
+8. No plan that I'm given has an authorization for AS0. Nothing is ever called valid for origin 0,
+   or by an AS0 authorization.
 
 ## Other rules
 - Authorizations may overlap where that makes the set smaller, as `10.0.0.0/22-23` and

@@ -51,8 +51,10 @@ not held: AS64501 192.0.2.0/24
 **List every origin that announces your addresses.** One that's left out gets no authorization, and
 publishing the plan may make its routes invalid.
 
-**Don't use origin 0 for "local" or "unknown".** It's planned like any other, and `admits` says yes,
-but validators read an authorization for AS0 as "don't route this".
+**Origin 0 is refused.** Validators read an authorization for AS0 as "don't route this". So if 0 is
+among the origins, `minimize` fails with `ZeroOrigin` before any lookup, whatever 0 announces. If
+your export writes 0 for a local route, list that route under your own AS number. You can still
+build and print an `Authorization` for AS0, but it admits nothing.
 
 The lookup is a `readonly fn`, so it can read a file or a table but can't change one. It's called
 once for each origin. If it fails, `minimize` fails in the same way, and returns no partial plan.
@@ -64,7 +66,7 @@ routers first, put their answers in a Map, and call
 
 | Name | What it is |
 |-|-|
-| `minimize(holdings, origins, announced_by)` | Returns a `Plan`. The inputs may be in any order, and may repeat or overlap. |
+| `minimize(holdings, origins, announced_by)` | Returns a `Plan`, or fails with `ZeroOrigin` or the lookup's own failure. The inputs may be in any order, and may repeat or overlap. |
 | `plan.authorizations` | Each has an `origin`, a `prefix` and a `max_length`. |
 | `plan.uncovered` | The announcements that aren't wholly inside the holdings, each with an `origin` and a `prefix`. |
 | `plan.admits(announcement)` | Whether the plan makes it valid. An authorization has `admits` too. |
@@ -79,6 +81,8 @@ turn, so it suits spot checks: 80,000 calls on a plan of 80,000 take about 7 sec
 
 ## What's proved
 For any holdings, and whatever the lookup answers, even if it reads a file that's changing:
+- If 0 is among the origins, `minimize` fails with `ZeroOrigin`. No plan that it returns has an
+  authorization for AS0.
 - Every announcement inside the holdings is covered by an authorization for its origin.
 - No authorization admits a block that its origin doesn't announce. That includes its own prefix.
 - No authorization reaches outside the holdings.
@@ -88,14 +92,16 @@ For any holdings, and whatever the lookup answers, even if it reads a file that'
 - Both lists are sorted, and neither has the same origin and prefix twice.
 
 For a lookup that reads any Map, and fails for an origin that isn't in it:
-- Each of your origins is looked up once, in the order given, and no other is.
-- `minimize` fails just when a lookup does, with the same failure, and looks up nothing after that.
+- `minimize` fails with `ZeroOrigin` just when 0 is among the origins, and then looks up nothing.
+- Otherwise each of your origins is looked up once, in the order given, and no other is.
+- It then fails just when a lookup does, with the same failure, and looks up nothing after that.
 
 For any prefix and any authorization:
 - One prefix covers another just when it's of the same family, is no longer, and its leading bits
   equal the other's, compared one at a time.
-- An authorization admits an announcement just when the origin and the family are the same, the
-  length is between its own and its maximum, and the leading bits are equal in the same way.
+- An authorization admits an announcement just when the origin is the same and isn't 0, the family
+  is the same, the length is between its own and its maximum, and the leading bits are equal in the
+  same way. So no plan, even one that you build, admits anything from origin 0.
 - An authorization prints as its whole origin, its prefix and its maximum length, and an
   announcement as its origin and its prefix. A printed prefix reads back as the same prefix.
 - `Prefix.parse` accepts just an address, or CIDR notation with no bit set after the length, and
@@ -123,7 +129,7 @@ are in [proved.stet](proved.stet).
 
 ## What's only tested
 - That a lookup that uses a port is called in the same way as one that reads a Map.
-- The examples at the end of a `BadPrefix`'s message.
+- The examples at the end of a `BadPrefix`'s message, and the words of a `ZeroOrigin`'s.
 - That the example above prints what's shown, and that a lookup doesn't compile if it writes a file,
   uses the network or runs a program.
 - That a plan for 1.5 million announcements finishes. Its time and memory were measured by hand.

@@ -14,7 +14,9 @@ import ./routes { Announcement, Authorization, admit_exactly }
 type Reaches = Map<Announcement, Length>
 
 pub fn smallest_cover(announced: Set<Announcement>) -> List<Authorization> {
+  proved require routes.can_be_admitted(announced)
   claim admit_exactly(result, announced)
+  claim every roa in result { announced.has(roa.top()) }
   claim routes.roas_are_in_order(result)
   claim every rival: List<Authorization> {
     if admit_exactly(rival, announced) { result.size <= rival.size }

@@ -3,21 +3,28 @@
 import addr
 import ./holdings { is_held }
 import ./prefix { Prefix }
-import ./roa { Announcement, Authorization, Origin, Plan }
+import ./roa { Announcement, Authorization, Origin, Plan, ZeroOrigin }
 
 // The harms that an operator is spared, for any table of routes that a lookup might read.
-pub fn plan_from_table(holdings: [Prefix], table: Map<Origin, List<Prefix>>) -> Plan {
+pub fn plan_from_table(holdings: [Prefix], table: Map<Origin, List<Prefix>>) -> Plan
+    fails ZeroOrigin {
+  claim fails == table.has(0)
+
   // A forged route never looks valid.
-  claim every route: Announcement {
-    if result.admits(route) {
-      table.get(route.origin) is some(blocks) and blocks.has(route.prefix)
+  claim if succeeds {
+    every route: Announcement {
+      if result.admits(route) {
+        table.get(route.origin) is some(blocks) and blocks.has(route.prefix)
+      }
     }
   }
 
   // A live route is never made invalid without a word.
-  claim every route: Announcement {
-    if table.get(route.origin) is some(blocks) and blocks.has(route.prefix) {
-      result.admits(route) != result.uncovered.has(route)
+  claim if succeeds {
+    every route: Announcement {
+      if table.get(route.origin) is some(blocks) and blocks.has(route.prefix) {
+        result.admits(route) != result.uncovered.has(route)
+      }
     }
   }
 
@@ -46,9 +53,13 @@ pub fn plan_from_partial_table(
     }
   }
 
-  // A failure is never hidden behind a partial plan, or made up. It's the last lookup, and it
-  // reaches the caller unchanged.
-  claim fails == look_up failed _
+  // Origin 0 is refused before any lookup, with a failure that nothing else gives.
+  claim (fails ZeroOrigin) == origins.has(0)
+  claim before look_up(_, _) { not origins.has(0) }
+
+  // A lookup's failure is never hidden behind a partial plan, or made up. It's the last lookup, and
+  // it reaches the caller unchanged.
+  claim fails == (origins.has(0) or look_up failed _)
   claim before look_up(_, _) { look_up never failed }
   claim if fails NoRoutes(problem) { look_up failed problem }
 

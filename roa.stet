@@ -28,14 +28,23 @@ pub data Plan {
   uncovered: List<Announcement>,
 }
 
+// One of the origins given to `minimize` is 0. Validators read an authorization for AS0 as "don't
+// route this", so a plan that had one would take its block offline.
+pub data ZeroOrigin {}
+
+ZeroOrigin is Shown {
+  fn text(self) -> Text { "origin 0 is reserved, and no route can have it" }
+}
+
 // Returns the fewest authorizations that admit exactly what `origins` announce inside `holdings`.
 // `announced_by` lists an origin's prefixes of both families, and is called once for each origin.
 // If it fails, so does this, since publishing a partial plan could make live routes invalid.
+// If 0 is among the origins, this fails before any lookup.
 pub fn minimize<E>(
   holdings: [Prefix],
   origins: [Origin],
   announced_by: readonly fn(Origin) -> List<Prefix> fails E,
-) -> Plan fails E {
+) -> Plan fails ZeroOrigin | E {
   // The plan is exact for the answers that the lookup gave, wherever it got them.
   claim if succeeds {
     every route: Announcement {
@@ -65,12 +74,14 @@ pub fn minimize<E>(
     every roa in result.authorizations { roa.origin != 0 }
   }
 
-  claim fails == look_up_one failed _
-  claim before look_up_one(origin, _) { is_due(origins, origin) }
+  claim fails == (origins.has(0) or look_up_one failed _)
+  claim if origins.has(0) { fails ZeroOrigin }
+  claim before look_up_one(origin, _) { not origins.has(0) and is_due(origins, origin) }
   claim if succeeds {
     every origin in origins { look_up_one(origin) called }
   }
 
+  if origins.has(0) { fail ZeroOrigin {} }
   plan_for(holdings, look_up_all(origins, announced_by))
 }
 
@@ -149,6 +160,7 @@ fn add_origin(edit announced: Set<Announcement>, origin: Origin, blocks: [Prefix
 }
 
 fn plan_for(holdings: [Prefix], announced: Set<Announcement>) -> Plan {
+  proved require routes.can_be_admitted(announced)
   claim every route: Announcement {
     result.admits(route) == (announced.has(route) and is_held(holdings, route.prefix))
   }
@@ -158,6 +170,7 @@ fn plan_for(holdings: [Prefix], announced: Set<Announcement>) -> Plan {
   }
 
   claim every roa in result.authorizations { is_held(holdings, roa.prefix) }
+  claim every roa in result.authorizations { roa.origin != 0 }
   claim result.is_smallest()
   claim result.is_in_order()
 
@@ -168,15 +181,7 @@ fn plan_for(holdings: [Prefix], announced: Set<Announcement>) -> Plan {
   }
 
   outside = announced.difference(inside)
-  authorizations = smallest_cover(inside)
-  prove every roa in authorizations {
-    inside.has(Announcement { origin: roa.origin, prefix: roa.prefix })
-  } by {
-    prefix.covers_itself(roa.prefix)
-    prove roa.admits(Announcement { origin: roa.origin, prefix: roa.prefix })
-  }
-
-  Plan { authorizations, uncovered: routes.sorted(outside) }
+  Plan { authorizations: smallest_cover(inside), uncovered: routes.sorted(outside) }
 }
 
 // Returns whether publishing the plan would make this announcement valid.

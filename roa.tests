@@ -110,23 +110,34 @@ test "a failed lookup gives the caller's failure, and no plan"
   expect Router.announced.calls.size == 2
 }
 
+// Answers from a table, as `look_up` does.
+type TableRouter { table: List<Text> }
+
+TableRouter is Router {
+  fn announced(self, origin: Origin) -> Router.announced {
+    :routes(look_up(@table.map(line => line[..]), origin) catch e { panic("{e}") })
+  }
+}
+
 test "a route listed for origin 0 is refused, before any lookup"
-    with Router = FakeRouter { down_for: 9 } {
-  Router.announced.answer_next(:routes(prefixes("10.1.0.0/16")))
-  Router.announced.answer_next(:routes(prefixes("10.0.0.0/24")))
-  expect minimize(prefixes("10.0.0.0/8"), [64500, 0], ask_router) fails _
+    with Router = TableRouter { table: ["64500 10.1.0.0/16", "0 10.0.0.0/24"] } {
+  expect minimize(prefixes("10.0.0.0/8"), [64500, 0], ask_router) fails ZeroOrigin
   expect Router.announced never called
 }
 
 test "origin 0 is refused even if it has no routes, and ahead of the lookup's own failure" {
-  lookup_fails = (minimize([], [64500, 0], only_origin_0_answers) fails RouterDown { .. })
-  expect minimize([], [64500, 0], only_origin_0_answers) fails _ and not lookup_fails
+  expect minimize([], [64500, 0], only_origin_0_answers) fails ZeroOrigin
   expect minimize([], [64500], only_origin_0_answers) fails RouterDown { origin: 64500 }
 }
 
 fn only_origin_0_answers(origin: Origin) -> List<Prefix> {
   if origin != 0 { fail RouterDown { origin } }
   []
+}
+
+test "the refusal names origin 0, and says that no route can have it" {
+  expect minimize([], [0], _ => []) fails problem
+    and "{problem}" == "origin 0 is reserved, and no route can have it"
 }
 
 test "the lowest and highest origins are planned, and the plan admits nothing from origin 0" {

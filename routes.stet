@@ -27,12 +27,13 @@ Authorization is Shown {
   }
 }
 
-// Returns whether this authorization makes the announcement valid, by the rule of RFC 6811. That
-// supposes that no route has origin 0, and this doesn't check it.
+// Returns whether this authorization makes the announcement valid, by the rule of RFC 6811. One for
+// AS0 makes nothing valid.
 pub fn Authorization.admits(self, route: Announcement) -> Bool {
   // Every proof about a plan rests on this function, so its claim doesn't use `covers` or a mask.
   claim result
     == (route.origin == @origin
+      and route.origin != 0
       and route.prefix.family == @prefix.family
       and @prefix.length <= route.prefix.length <= @max_length
       and start_alike(@prefix.address, route.prefix.address, @prefix.length))
@@ -41,7 +42,13 @@ pub fn Authorization.admits(self, route: Announcement) -> Bool {
   // "don't route this" (RFC 6483).
   claim if result { route.origin != 0 and @origin != 0 }
 
+  if @origin == 0 { return false }
   @origin == route.origin and @prefix.covers(route.prefix) and route.prefix.length <= @max_length
+}
+
+// None of these has origin 0, which no authorization admits.
+pub spec fn can_be_admitted(announced: Set<Announcement>) -> Bool {
+  every route in announced { route.origin != 0 }
 }
 
 // The authorizations admit each of these announcements, and no other.

@@ -32,9 +32,9 @@ test "an authorization for a whole family admits nothing of the other" {
 }
 
 test "an authorization admits no origin that differs from its own in one bit" {
-  origin: Origin = each(0, 64500, 4_200_000_000)
+  origin: Origin = each(0, 1, 64500, 4_200_000_000)
   roa = Authorization { origin, prefix: Prefix.parse("10.0.0.0/8"), max_length: 8 }
-  expect roa.admits(route(origin, "10.0.0.0/8"))
+  expect roa.admits(route(origin, "10.0.0.0/8")) == (origin != 0)
   for at in 0..32 {
     expect not roa.admits(route(origin ^ (u32(1) << at), "10.0.0.0/8"))
   }

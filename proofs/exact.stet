@@ -90,6 +90,7 @@ proof fn tops_admit_exactly(
   tops: [Announcement],
   roas: [Authorization],
 ) {
+  require routes.can_be_admitted(announced)
   require are_made_from(announced, tops, roas), every top in tops { is_top(announced, top) }
   require every route in announced {
     if is_top(announced, route) { tops.has(route) }

@@ -2,7 +2,7 @@
 // blocks: a root and three levels below it. The model has no addresses. It names a block by the
 // bits that follow the root's, so one block covers another if the other's name starts with its own.
 
-import roa { Announcement, Family, Origin, Prefix }
+import roa { Announcement, Family, Origin, Prefix, ZeroOrigin }
 import u128 { U128 }
 
 const depth = 3
@@ -105,17 +105,22 @@ fn prefixes_at(root: Root, set: Blocks) -> List<Prefix> {
   members(set).map(name => prefix_at(root, name))
 }
 
-// Origin n announces `announced[n]`.
-fn check(root: Root, holdings: Blocks, announced: [Blocks]) {
-  origins = List.filled_by(announced.size, at => Origin(at))
+// The origins count up from `first`, and each announces one of the sets.
+fn check(root: Root, holdings: Blocks, announced: [Blocks], first: Origin = 1) {
+  origins = List.filled_by(announced.size, at => first + Origin(at))
   plan = roa.minimize(
     prefixes_at(root, holdings),
     origins,
-    origin => prefixes_at(root, announced[origin]),
-  )
+    origin => prefixes_at(root, announced[origin - first]),
+  ) catch ZeroOrigin {
+    expect origins.has(0)
+    return
+  }
+
+  expect not origins.has(0)
   var authorization_count = 0, uncovered = List<Announcement>()
-  for origin in origins {
-    wanted = announced[origin] & inside(holdings)
+  for at, origin in origins {
+    wanted = announced[at] & inside(holdings)
     var covered: u16 = 0
     for found in plan.authorizations.filter(found => found.origin == origin) {
       top = names.first_where(name => prefix_at(root, name) == found.prefix)
@@ -126,7 +131,7 @@ fn check(root: Root, holdings: Blocks, announced: [Blocks]) {
 
     expect covered == wanted
     authorization_count += fewest(wanted)
-    for name in members(announced[origin] & ~wanted).sorted() {
+    for name in members(announced[at] & ~wanted).sorted() {
       uncovered.push(Announcement { origin, prefix: prefix_at(root, name) })
     }
   }
@@ -151,5 +156,5 @@ test "several origins agree with the search" (
   holdings: Blocks,
   sets: List<(Blocks, Blocks)>,
 ) {
-  check(root, holdings, sets.map(((one, other)) => one | other))
+  check(root, holdings, sets.map(((one, other)) => one | other), first: each(0, 1))
 }
