@@ -38,7 +38,14 @@ test "a flipped bit leaves a block just when it's one of the leading bits" {
 }
 
 test "a prefix prints as it was written" {
-  text = each("0.0.0.0/0", "192.0.2.0/24", "255.255.255.255/32", "::/0", "2001:db8::1/128")
+  text = each(
+    "0.0.0.0/0",
+    "192.0.2.0/24",
+    "192.0.2.1/32",
+    "255.255.255.255/32",
+    "::/0",
+    "2001:db8::1/128",
+  )
   expect "{Prefix.parse(text)}" == text
 }
 
@@ -52,6 +59,13 @@ test "text with anything around or inside the block is refused, and kept as it w
   text = each(" 10.0.0.0/8", "10.0.0.0/8\n", "10.0.0.0/8-9", "010.0.0.0/8", "FE80::%eth0/64")
   expect Prefix.parse(text) fails BadPrefix { entry } and entry == text
 }
+
+test "an address with no length is refused, in either family" {
+  text = each("192.0.2.0", "192.0.2.1", "0.0.0.0", "2001:db8::", "::", "::ffff:10.0.0.1")
+  expect Prefix.parse(text) fails BadPrefix { entry } and entry == text
+}
+
+expect Prefix.parse("192.0.2.0/") fails BadPrefix { entry: "192.0.2.0/" }
 
 test "a refusal quotes the text, and shows what a prefix looks like" {
   expect Prefix.parse("10.1.2.3/8") fails problem

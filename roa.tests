@@ -156,3 +156,11 @@ test "an authorization for AS0 can be built and printed, but admits nothing" {
   expect not roa.admits(route)
   expect not Plan { authorizations: [roa], uncovered: [] }.admits(route)
 }
+
+test "a route that's printed with no length gives no plan" {
+  holdings = prefixes("192.0.2.0/24")
+  expect minimize(holdings, [64500], _ => prefixes("192.0.2.0")) fails BadPrefix { entry }
+    and entry == "192.0.2.0"
+
+  expect plan_of("192.0.2.0/24", [64500], ["64500 192.0.2.0/24"]) == "[AS64500 192.0.2.0/24-24] []"
+}
