@@ -67,6 +67,11 @@ pub fn Prefix.parse(text: Str) -> Prefix fails BadPrefix {
     written is some((first, length)) and result.is_block(first, length)
   }
 
+  // The length is never a guess. It's the number that the text has after its slash.
+  claim if succeeds {
+    text.cut('/').1 is some(digits) and digits.parse_digits(10) == Int(result.length)
+  }
+
   claim if fails BadPrefix { entry } { entry == text }
   claim never panics
 
