@@ -1,11 +1,5 @@
 # Notes
 
-## Open questions for the owner
-1. **Should an address with no length be refused?** Here it's a block of that one address. But some
-   routers leave out a classful length, and print 192.0.2.0 for 192.0.2.0/24. That's authorized as a
-   /32, so the live /24 isn't covered, and isn't listed as uncovered. Refusing it would catch that,
-   and would make callers write /32 or /128 on a host route.
-
 ## Rules that must always hold
 1. Everything that I announce inside my holdings is covered by an authorization for its origin.
    Holdings that fill a block between them hold it.
@@ -20,6 +14,7 @@
 7. The lookup only reads, so a caller fetches its routes first.
 8. No plan that I'm given has an authorization for AS0. Nothing is ever called valid for origin 0,
    or by an AS0 authorization.
+9. A prefix that's read from text has just the length that the text gives.
 
 ## Other rules
 - Authorizations may overlap where that makes the set smaller, as `10.0.0.0/22-23` and

@@ -70,8 +70,8 @@ routers first, put their answers in a Map, and call
 | `plan.authorizations` | Each has an `origin`, a `prefix` and a `max_length`. |
 | `plan.uncovered` | The announcements that aren't wholly inside the holdings, each with an `origin` and a `prefix`. |
 | `plan.admits(announcement)` | Whether the plan makes it valid. An authorization has `admits` too. |
-| `Prefix.parse(text)` | Reads CIDR notation. An address with no length is that one address, and never a classful network. It fails with `BadPrefix` for anything else, such as 10.1.2.3/8. |
-| `Prefix.from_net(net)`, `prefix.net()` | Convert from and to std's `addr.Net`. |
+| `Prefix.parse(text)` | Reads CIDR notation. It fails with `BadPrefix` for anything else, such as 10.1.2.3/8, or 192.0.2.0 with no length. Write a host route with /32 or /128. |
+| `Prefix.from_net(net)`, `prefix.net()` | Convert from and to std's `addr.Net`. Read text with `Prefix.parse`, since std takes an address with no length for that one address. |
 | `Prefix.new(family, address, length)` | Takes a `U128`, with an IPv4 address in its top 32 bits. It returns none for a bad length, or a bit that's set after it. |
 | `prefix.covers(other)` | Whether all of `other` is inside `prefix`. |
 
@@ -104,8 +104,9 @@ For any prefix and any authorization:
   same way. So no plan, even one that you build, admits anything from origin 0.
 - An authorization prints as its whole origin, its prefix and its maximum length, and an
   announcement as its origin and its prefix. A printed prefix reads back as the same prefix.
-- `Prefix.parse` accepts just an address, or CIDR notation with no bit set after the length, and
-  returns that block. Otherwise its `BadPrefix` holds the whole text, and its message quotes that.
+- `Prefix.parse` accepts just CIDR notation that has a length, with no bit set after it. It returns
+  that block, whose length is the number after the slash. Otherwise its `BadPrefix` holds the whole
+  text, and its message quotes that.
 - Converting from or to an `addr.Net` keeps the family, the address and the length.
 
 The package's own loops end, and its indexes and arithmetic can't panic. Nor can `Prefix.parse`,

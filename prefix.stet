@@ -58,11 +58,13 @@ pub fn Prefix.new(family: Family, address: U128, length: Int) -> Prefix? {
   Prefix { family, address, length }
 }
 
-// Reads CIDR notation, such as 192.0.2.0/24 or 2001:db8::/32. An address by itself is a block of
-// that one address. Like `new`, this refuses a bit that's set after the length.
+// Reads CIDR notation, such as 192.0.2.0/24 or 2001:db8::/32. Like `new`, this refuses a bit that's
+// set after the length. It also refuses an address with no length, since 192.0.2.0 may mean that
+// one address, or be how a router prints 192.0.2.0/24.
 pub fn Prefix.parse(text: Str) -> Prefix fails BadPrefix {
   spec written = addr.parsed_cidr(text)
-  claim succeeds == (written is some((first, length)) and addr.is_network_start(first, length))
+  claim succeeds
+    == (text.has('/') and written is some((first, length)) and addr.is_network_start(first, length))
   claim if succeeds {
     written is some((first, length)) and result.is_block(first, length)
   }
@@ -75,6 +77,7 @@ pub fn Prefix.parse(text: Str) -> Prefix fails BadPrefix {
   claim if fails BadPrefix { entry } { entry == text }
   claim never panics
 
+  if not text.has('/') { fail BadPrefix { entry: text } }
   Prefix.from_net(addr.parse_net(text) else fail BadPrefix { entry: text })
 }
 

@@ -79,7 +79,6 @@ test "each part of an IPv6 address is read into its own bits" {
 }
 
 expect v4(0x0a00_0000, 8) == Prefix.parse("10.0.0.0/8")
-expect Prefix.parse("192.0.2.1") == Prefix.parse("192.0.2.1/32")
 
 test "an IPv4-mapped prefix is IPv6" {
   mapped = Prefix.parse("::ffff:10.0.0.0/104")
