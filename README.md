@@ -5,10 +5,10 @@ what a network announces, and nothing else. A loose maximum length lets an attac
 forged more-specific block that still looks valid, so these use one only where every block that it
 admits is really announced. IPv4 and IPv6 work alike.
 
-**An authorization admits nothing unannounced, its own prefix included.** If you announce 10.0.0.0/24
-and 10.0.1.0/24 but not 10.0.0.0/23, they aren't joined as `10.0.0.0/23-24`. That would make a
-forged /23 valid, and it would draw traffic wherever one of the /24s is withdrawn or filtered. The
-price is more entries, here two in place of one.
+**An authorization admits nothing unannounced, its own prefix included.** If you announce
+10.0.0.0/24 and 10.0.1.0/24 but not 10.0.0.0/23, they aren't joined as `10.0.0.0/23-24`. That would
+make a forged /23 valid, and it would draw traffic wherever one of the /24s is withdrawn or
+filtered. The price is more entries, here two in place of one.
 
 No authorization reaches outside your holdings either, since you couldn't sign it. Holdings that
 fill a block between them hold it, as two /24s do their /23. "Smallest" means among the sets that
@@ -94,7 +94,8 @@ For any holdings, and whatever the lookup answers, even if it reads a file that'
 For a lookup that reads any Map, and fails for an origin that isn't in it:
 - `minimize` fails with `ZeroOrigin` just when 0 is among the origins, and then looks up nothing.
 - Otherwise each of your origins is looked up once, in the order given, and no other is.
-- It then fails just when a lookup does, with the same failure, and looks up nothing after that.
+- With no origin 0, it fails just when a lookup does, with the same failure, and looks up nothing
+  after that.
 
 For any prefix and any authorization:
 - One prefix covers another just when it's of the same family, is no longer, and its leading bits
@@ -131,6 +132,7 @@ are in [proved.stet](proved.stet).
 ## What's only tested
 - That a lookup that uses a port is called in the same way as one that reads a Map.
 - The examples at the end of a `BadPrefix`'s message, and the words of a `ZeroOrigin`'s.
+- That `stet add` accepts the package.
 - That the example above prints what's shown, and that a lookup doesn't compile if it writes a file,
   uses the network or runs a program.
 - That a plan for 1.5 million announcements finishes. Its time and memory were measured by hand.

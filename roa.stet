@@ -82,7 +82,12 @@ pub fn minimize<E>(
   }
 
   if origins.has(0) { fail ZeroOrigin {} }
-  plan_for(holdings, look_up_all(origins, announced_by))
+  announced = look_up_all(origins, announced_by)
+
+  // The second claim calls the lookup, so it needs those calls to return. Only `stet add`, which
+  // proves it for an arbitrary lookup, needs this step, so keep it if `--prune` takes it out.
+  prove every origin in origins { announced_by(origin) returns _ }
+  plan_for(holdings, announced)
 }
 
 fn look_up_all<E>(

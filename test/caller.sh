@@ -1,6 +1,6 @@
 #!/bin/sh
-# Builds small programs against the package, as a caller would. They import it from tmp/, since
-# `stet add` would spend over a minute proving it again.
+# Builds small programs against the package, as a caller would. They import it from tmp/, and
+# test/install.sh tries `stet add`.
 set -eu
 
 package=$(pwd)
