@@ -3,10 +3,10 @@
 ## Rules that must always hold
 1. Everything that I announce inside my holdings is covered by an authorization for its origin.
    Holdings that fill a block between them hold it.
-2. No authorization makes a block look valid that I don't announce from that origin, and that
-   includes its own prefix. This is what SPEC.md's second rule means, and its fourth is read in that
-   light.
-3. No authorization reaches outside my holdings, even where that would save one.
+2. No authorization in a plan makes a block look valid that I don't announce from that origin, and
+   that includes its own prefix. This is what SPEC.md's second rule means, and its fourth is read in
+   that light.
+3. No authorization in a plan reaches outside my holdings, even where that would save one.
 4. I'm told of every announcement that's left uncovered, and of no other.
 5. No smaller set keeps those rules, so no two authorizations could be replaced by one.
 6. One prefix covers another just when it's of the same family, is no longer, and has the same
@@ -15,6 +15,12 @@
 8. No plan that I'm given has an authorization for AS0. Nothing is ever called valid for origin 0,
    or by an AS0 authorization.
 9. A prefix that's read from text has just the length that the text gives.
+10. After every step of a changeover, none of my announcements has a worse verdict than it had
+    before the first. My announcements are all that the lookup lists, held or not.
+11. The steps end with just the plan and what's left alone published. Nothing is withdrawn that I
+    don't wholly hold, or whose origin I didn't list.
+12. I'm warned of every seen route that isn't mine and ends with another verdict, and of no other.
+13. A seen route never changes the plan or the steps, since it may be a hijack.
 
 ## Other rules
 - Authorizations may overlap where that makes the set smaller, as `10.0.0.0/22-23` and
@@ -24,3 +30,19 @@
 - An IPv4-mapped prefix, such as ::ffff:10.0.0.0/104, is IPv6, and no IPv4 holding covers it.
 - A prefix's text is refused if it has spaces around it, a zone such as %eth0, or a leading zero in
   an IPv4 number or in the length.
+- An authorization's text is a capital `AS`, the origin, one space and a prefix, and then perhaps a
+  dash and the maximum length, which is otherwise the prefix's own. Anything else is refused, such
+  as a number out of range, a sign, a leading zero or an extra space.
+- A route is `valid` if some authorization admits it, `not found` if no authorization's prefix covers
+  it, and otherwise `invalid`. That's from best to worst. Any origin's authorization can make a route
+  invalid, AS0's too.
+- A changeover has the plan, the lookups and the failures that minimizing has. It adds what's in the
+  plan and isn't published. It withdraws what's published and isn't in the plan, if I listed its
+  origin and hold all of its prefix. The rest is left alone, and counts in every verdict, but never
+  takes the place of one of the plan's. Two authorizations are the same only if origin, prefix and
+  maximum length all agree, and repeats count once.
+- Additions come before withdrawals. Within each, IPv4 comes before IPv6, and then they go by last
+  address, longest prefix, origin and maximum length. A step ends as soon as rule 10 allows, and is
+  never empty.
+- What's left alone is sorted as the plan is, and then by maximum length. Warnings are sorted as
+  uncovered announcements are, and include a route whose verdict gets better.
