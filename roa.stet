@@ -14,6 +14,7 @@ import ./routes
 
 pub type Announcement = routes.Announcement
 pub type Authorization = routes.Authorization
+pub type BadAuthorization = routes.BadAuthorization
 pub type BadPrefix = prefix.BadPrefix
 pub type Family = prefix.Family
 pub type Length = prefix.Length

@@ -27,6 +27,37 @@ Authorization is Shown {
   }
 }
 
+// Text that isn't an authorization.
+pub data BadAuthorization { entry: Text }
+
+BadAuthorization is Shown {
+  fn text(self) -> Text {
+    "\"{@entry}\" isn't an authorization, such as AS64500 192.0.2.0/24-24"
+  }
+}
+
+// Reads the form that an authorization prints in, such as AS64500 10.0.0.0/23-24. Without the dash
+// and the maximum length, the maximum is the prefix's own length.
+pub fn Authorization.parse(text: Str) -> Authorization fails BadAuthorization {
+  read_authorization(text) else fail BadAuthorization { entry: text }
+}
+
+fn read_authorization(text: Str) -> Authorization? {
+  (origin_text, rest) = (try text.strip_prefix("AS")).cut(' ')
+  (prefix_text, max_text) = (try rest).cut('-')
+  origin = try Origin.of(try read_number(origin_text))
+  block = Prefix.parse(prefix_text) catch _ { return none }
+  max_length = if max_text is some(digits) { try read_number(digits) } else { block.length }
+  if not (block.length <= max_length <= block.family.width) { return none }
+  Authorization { origin, prefix: block, max_length }
+}
+
+// Reads a number just as it prints, with no sign or leading zero.
+fn read_number(digits: Str) -> Int? {
+  if digits.size > 1 and digits[0] == '0' { return none }
+  digits.parse_digits(10)
+}
+
 // Returns whether this authorization makes the announcement valid, by the rule of RFC 6811. One for
 // AS0 makes nothing valid.
 pub fn Authorization.admits(self, route: Announcement) -> Bool {

@@ -77,3 +77,79 @@ test "an origin prints as one unsigned number, whatever its size" {
   expect "{roa}" == "{name} 2001:db8::/32-128"
   expect "{route(origin, "192.0.2.0/24")}" == "{name} 192.0.2.0/24"
 }
+
+test "an authorization that's read prints as it was written" {
+  text = each(
+    "AS64500 10.0.0.0/23-24",
+    "AS0 2001:db8::/32-128",
+    "AS0 0.0.0.0/0-0",
+    "AS1 192.0.2.1/32-32",
+    "AS4294967295 ::ffff:10.0.0.0/104-128",
+  )
+  expect "{Authorization.parse(text)}" == text
+}
+
+test "with no maximum length, the maximum is the prefix's own length" {
+  expect "{Authorization.parse("AS4294967295 10.0.0.0/23")}" == "AS4294967295 10.0.0.0/23-23"
+  expect "{Authorization.parse("AS1 2001:DB8:0::/48")}" == "AS1 2001:db8::/48-48"
+}
+
+test "an authorization with a bad prefix or maximum length is refused" {
+  text = each(
+    "AS64500 10.0.0.0/23-22",
+    "AS64500 10.0.0.0/23-33",
+    "AS64500 10.0.0.0/23-",
+    "AS64500 10.0.0.0-24",
+    "AS64500 10.0.1.0/23-24",
+    "AS64500 10.0.0.0/23-024",
+    "AS64500 10.0.0.0/23-+24",
+    "AS64500 10.0.0.0/23--24",
+    "AS64500 10.0.0.0/23-24-24",
+    "AS64500 10.0.0.0/23-280",
+    "AS64500 10.0.0.0/23-18446744073709551640",
+    "AS64500 0.0.0.0/0-00",
+    "AS64500 ::/0-129",
+  )
+  expect Authorization.parse(text) fails BadAuthorization { entry } and entry == text
+}
+
+test "an authorization with a bad origin is refused" {
+  origin = each(
+    "AS4294967296",
+    "AS18446744073709551617",
+    "AS064500",
+    "AS00",
+    "64500",
+    "as64500",
+    "AS",
+    "AS+1",
+    "AS-0",
+    "AS1.10",
+    "AS1_000",
+    "AS١",
+  )
+  text = "{origin} 10.0.0.0/23"
+  expect Authorization.parse(text) fails BadAuthorization { entry } and entry == text
+}
+
+test "an authorization with a part missing, or any space but its one, is refused" {
+  text = each(
+    "",
+    "AS1",
+    "AS1 ",
+    " AS1 10.0.0.0/8",
+    "AS 1 10.0.0.0/8",
+    "AS1  10.0.0.0/8",
+    "AS1\t10.0.0.0/8",
+    "AS1 10.0.0.0/8 ",
+    "AS1 10.0.0.0/8 -9",
+    "AS1 10.0.0.0/8- 9",
+    "AS1 10.0.0.0/8-9\n",
+  )
+  expect Authorization.parse(text) fails BadAuthorization { entry } and entry == text
+}
+
+test "a refusal quotes the text, and shows what an authorization looks like" {
+  expect Authorization.parse("AS1") fails problem
+    and "{problem}" == `"AS1" isn't an authorization, such as AS64500 192.0.2.0/24-24`
+}
