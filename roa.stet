@@ -11,6 +11,7 @@ import ./cover { smallest_cover }
 import ./holdings { Holdings, is_held }
 import ./prefix
 import ./routes
+import ./validator { Validator }
 
 pub type Announcement = routes.Announcement
 pub type Authorization = routes.Authorization
@@ -20,6 +21,7 @@ pub type Family = prefix.Family
 pub type Length = prefix.Length
 pub type Origin = routes.Origin
 pub type Prefix = prefix.Prefix
+pub type Verdict = validator.Verdict
 
 // Both lists are sorted by origin, then IPv4 before IPv6, then by address and length, and neither
 // has repeats.
@@ -212,4 +214,10 @@ pub spec fn Plan.is_smallest(self) -> Bool {
 // Both lists are sorted, and neither has an origin and a prefix twice.
 pub spec fn Plan.is_in_order(self) -> Bool {
   routes.roas_are_in_order(@authorizations) and routes.are_in_order(@uncovered)
+}
+
+// Returns each route's verdict, in the order given, if just these authorizations were published.
+pub fn verdicts(authorizations: [Authorization], seen: [Announcement]) -> List<Verdict> {
+  judge = Validator.new(authorizations)
+  seen.map(route => judge.verdict(route))
 }

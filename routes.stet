@@ -114,7 +114,7 @@ pub spec fn roas_are_in_order(roas: [Authorization]) -> Bool {
   }
 }
 
-pub spec fn Authorization.top(self) -> Announcement {
+internal fn Authorization.top(self) -> Announcement {
   Announcement { origin: @origin, prefix: @prefix }
 }
 
