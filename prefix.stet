@@ -125,6 +125,10 @@ pub fn Prefix.covers(self, other: Prefix) -> Bool {
     and leading_bits(other.address, @length) == @address
 }
 
+// The address with every bit after the length set. For IPv4 that includes the 96 unused bits, which
+// makes no difference to the order of two of these.
+internal fn Prefix.last_address(self) -> U128 { @address.bit_or(u128.max_value.shr(@length)) }
+
 // The block that this is one half of, or none for a whole family's addresses.
 internal fn Prefix.parent(self) -> Prefix? {
   claim (result is none) == (@length == 0)
