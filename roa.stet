@@ -7,16 +7,19 @@ must be proved
 must only panic explicitly
 must terminate
 
+import ./changes { Difference }
 import ./cover { smallest_cover }
 import ./holdings { Holdings, is_held }
 import ./prefix
 import ./routes
+import ./steps
 import ./validator { Validator }
 
 pub type Announcement = routes.Announcement
 pub type Authorization = routes.Authorization
 pub type BadAuthorization = routes.BadAuthorization
 pub type BadPrefix = prefix.BadPrefix
+pub type Change = changes.Change
 pub type Family = prefix.Family
 pub type Length = prefix.Length
 pub type Origin = routes.Origin
@@ -220,4 +223,42 @@ pub spec fn Plan.is_in_order(self) -> Bool {
 pub fn verdicts(authorizations: [Authorization], seen: [Announcement]) -> List<Verdict> {
   judge = Validator.new(authorizations)
   seen.map(route => judge.verdict(route))
+}
+
+// The way from what's published to a plan.
+pub data Changeover {
+  plan: Plan,
+  // Submit each step's changes together, in this order. After every step, none of your
+  // announcements has a worse verdict than it had before the first.
+  steps: List<List<Change>>,
+  // What's published, and is neither in the plan nor withdrawn. It's sorted as the plan is, and
+  // then by maximum length.
+  left_alone: List<Authorization>,
+}
+
+// Returns the plan that `minimize` does, with the same lookups and failures, and the steps that
+// lead to it from `published`. An authorization that isn't in the plan is withdrawn only if its
+// origin is among `origins`, and all of its prefix is inside `holdings`.
+pub fn changeover<E>(
+  holdings: [Prefix],
+  origins: [Origin],
+  announced_by: readonly fn(Origin) -> List<Prefix> fails E,
+  published: [Authorization],
+) -> Changeover fails ZeroOrigin | E {
+  if origins.has(0) { fail ZeroOrigin {} }
+  changeover_for(holdings, origins, look_up_all(origins, announced_by), published)
+}
+
+fn changeover_for(
+  holdings: [Prefix],
+  origins: [Origin],
+  announced: Set<Announcement>,
+  published: [Authorization],
+) -> Changeover {
+  plan = plan_for(holdings, announced)
+  Difference { additions, withdrawals, left_alone } =
+    Difference.new(holdings, origins, plan.authorizations, published)
+  before = Validator.new(published)
+  exposed = announced.keys().filter(route => before.verdict(route) == :not_found)
+  Changeover { plan, steps: steps.cut(additions, withdrawals, exposed), left_alone }
 }

@@ -1,0 +1,120 @@
+import roa { Changeover, Origin, Prefix, ZeroOrigin }
+import ./written
+
+// The holdings are 10.0.0.0/8.
+fn changeover(origins: [Origin], announced: Str, published: Str = "") -> Changeover {
+  mine = written.routes(announced)
+  roa.changeover(
+    [Prefix.parse("10.0.0.0/8")],
+    origins,
+    origin => mine.filter(route => route.origin == origin).map(route => route.prefix),
+    written.authorizations(published),
+  )
+}
+
+fn steps(found: Changeover) -> List<Text> {
+  found.steps.map(step => step.map(change => "{change}").join(", "))
+}
+
+fn left_alone(found: Changeover) -> List<Text> { found.left_alone.map(roa => "{roa}") }
+
+test "another origin's block goes up before the block around it" {
+  found = changeover([64500, 64501], "AS64500 10.0.0.0/16, AS64501 10.0.5.0/24")
+  expect steps(found) == ["add AS64501 10.0.5.0/24-24", "add AS64500 10.0.0.0/16-16"]
+  expect left_alone(found) == []
+}
+
+const shared_block = "AS64500 10.0.0.0/23, AS64500 10.0.0.0/24, AS64500 10.0.1.0/24, "
+  + "AS64501 10.0.0.0/24, AS64501 10.2.0.0/24"
+
+test "a step goes on while one of my announcements is worse off" {
+  expect steps(changeover([64500, 64501], shared_block))
+    == ["add AS64501 10.0.0.0/24-24, add AS64500 10.0.0.0/23-24", "add AS64501 10.2.0.0/24-24"]
+}
+
+test "an announcement that starts as invalid holds no step open" {
+  found = changeover([64500, 64501], shared_block, "AS0 10.0.0.0/8-32")
+  expect steps(found)
+    == ["add AS64501 10.0.0.0/24-24", "add AS64500 10.0.0.0/23-24", "add AS64501 10.2.0.0/24-24"]
+  expect left_alone(found) == ["AS0 10.0.0.0/8-32"]
+}
+
+test "a step takes in the additions that come between a harm and its cure" {
+  found = changeover([64500, 64501, 64502], "{shared_block}, AS64502 10.0.1.128/25")
+  expect steps(found) == [
+    "add AS64501 10.0.0.0/24-24, add AS64502 10.0.1.128/25-25, add AS64500 10.0.0.0/23-24",
+    "add AS64501 10.2.0.0/24-24",
+  ]
+}
+
+test "a loose authorization is withdrawn once the tight ones are up" {
+  found = changeover([64500], "AS64500 10.0.0.0/16, AS64500 10.0.1.0/24", "AS64500 10.0.0.0/16-24")
+  expect steps(found) == [
+    "add AS64500 10.0.1.0/24-24",
+    "add AS64500 10.0.0.0/16-16",
+    "withdraw AS64500 10.0.0.0/16-24",
+  ]
+
+  expect left_alone(found) == []
+}
+
+test "an origin with no routes is retired, and what isn't mine to withdraw is left alone" {
+  published = "AS64510 10.5.0.0/16-24, AS64500 192.0.2.0/24-24, AS64500 10.1.0.0/16-16, "
+    + "AS64502 10.6.0.0/16-16, AS64502 10.6.0.0/16-16"
+  found = changeover([64500, 64502], "AS64500 10.1.0.0/16, AS64500 192.0.2.0/24", published)
+  expect found.plan.authorizations == written.authorizations("AS64500 10.1.0.0/16-16")
+  expect found.plan.uncovered == written.routes("AS64500 192.0.2.0/24")
+  expect steps(found) == ["withdraw AS64502 10.6.0.0/16-16"]
+  expect left_alone(found) == ["AS64500 192.0.2.0/24-24", "AS64510 10.5.0.0/16-24"]
+}
+
+test "what's left alone never takes the place of one of the plan's" {
+  found = changeover([64500], "AS64500 10.1.0.0/16", "AS64500 10.0.0.0/7-16")
+  expect steps(found) == ["add AS64500 10.1.0.0/16-16"]
+  expect left_alone(found) == ["AS64500 10.0.0.0/7-16"]
+}
+
+test "there's nothing to do if just the plan is published" {
+  found = changeover([64500], "AS64500 10.1.0.0/16", "AS64500 10.1.0.0/16-16")
+  expect steps(found) == [] and left_alone(found) == []
+}
+
+port Router {
+  announced(origin: Origin) readonly within 5s -> routes(List<Prefix>) | down
+}
+
+type RouterDown { origin: Origin }
+type FakeRouter { down_for: Origin }
+
+FakeRouter is Router {
+  fn announced(self, origin: Origin) -> Router.announced {
+    if origin == @down_for { :down } else { :routes([]) }
+  }
+}
+
+fn ask_router(origin: Origin) -> List<Prefix> {
+  :routes(found) = Router.announced(origin) else fail RouterDown { origin }
+  found
+}
+
+fn changeover_by_router(origins: [Origin]) -> Changeover {
+  published = written.authorizations("AS64500 10.1.0.0/16-16")
+  roa.changeover([Prefix.parse("10.0.0.0/8")], origins, ask_router, published)
+}
+
+with Router = FakeRouter { down_for: 64500 }
+
+test "each origin is looked up once, in the order given" {
+  _ = changeover_by_router([3, 1, 3, 2, 1])
+  expect Router.announced.calls.map(call => call.args.origin) == [3, 1, 2]
+}
+
+test "origin 0 is refused before any lookup" {
+  expect changeover_by_router([64500, 0]) fails ZeroOrigin
+  expect Router.announced never called
+}
+
+test "a failed lookup gives the caller's failure, and no steps" {
+  expect changeover_by_router([1, 64500, 2]) fails RouterDown { origin: 64500 }
+  expect Router.announced.calls.size == 2
+}
