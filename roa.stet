@@ -14,6 +14,7 @@ import ./prefix
 import ./routes
 import ./steps
 import ./validator { Validator }
+import ./warnings
 
 pub type Announcement = routes.Announcement
 pub type Authorization = routes.Authorization
@@ -25,6 +26,7 @@ pub type Length = prefix.Length
 pub type Origin = routes.Origin
 pub type Prefix = prefix.Prefix
 pub type Verdict = validator.Verdict
+pub type Warning = warnings.Warning
 
 // Both lists are sorted by origin, then IPv4 before IPv6, then by address and length, and neither
 // has repeats.
@@ -234,19 +236,24 @@ pub data Changeover {
   // What's published, and is neither in the plan nor withdrawn. It's sorted as the plan is, and
   // then by maximum length.
   left_alone: List<Authorization>,
+  // Each seen route that isn't one of your announcements, and that ends with another verdict.
+  // They're sorted as uncovered announcements are.
+  warnings: List<Warning>,
 }
 
 // Returns the plan that `minimize` does, with the same lookups and failures, and the steps that
 // lead to it from `published`. An authorization that isn't in the plan is withdrawn only if its
-// origin is among `origins`, and all of its prefix is inside `holdings`.
+// origin is among `origins`, and all of its prefix is inside `holdings`. A route in `seen` may be a
+// hijack, so it can only cause a warning.
 pub fn changeover<E>(
   holdings: [Prefix],
   origins: [Origin],
   announced_by: readonly fn(Origin) -> List<Prefix> fails E,
   published: [Authorization],
+  seen: [Announcement],
 ) -> Changeover fails ZeroOrigin | E {
   if origins.has(0) { fail ZeroOrigin {} }
-  changeover_for(holdings, origins, look_up_all(origins, announced_by), published)
+  changeover_for(holdings, origins, look_up_all(origins, announced_by), published, seen)
 }
 
 fn changeover_for(
@@ -254,11 +261,18 @@ fn changeover_for(
   origins: [Origin],
   announced: Set<Announcement>,
   published: [Authorization],
+  seen: [Announcement],
 ) -> Changeover {
   plan = plan_for(holdings, announced)
   Difference { additions, withdrawals, left_alone } =
     Difference.new(holdings, origins, plan.authorizations, published)
   before = Validator.new(published)
   exposed = announced.keys().filter(route => before.verdict(route) == :not_found)
-  Changeover { plan, steps: steps.cut(additions, withdrawals, exposed), left_alone }
+  after = Validator.new(plan.authorizations + left_alone)
+  Changeover {
+    plan,
+    steps: steps.cut(additions, withdrawals, exposed),
+    left_alone,
+    warnings: warnings.find(Set.of(seen).difference(announced), before, after),
+  }
 }

@@ -2,13 +2,19 @@ import roa { Changeover, Origin, Prefix, ZeroOrigin }
 import ./written
 
 // The holdings are 10.0.0.0/8.
-fn changeover(origins: [Origin], announced: Str, published: Str = "") -> Changeover {
+fn changeover(
+  origins: [Origin],
+  announced: Str,
+  published: Str = "",
+  seen: Str = "",
+) -> Changeover {
   mine = written.routes(announced)
   roa.changeover(
     [Prefix.parse("10.0.0.0/8")],
     origins,
     origin => mine.filter(route => route.origin == origin).map(route => route.prefix),
     written.authorizations(published),
+    written.routes(seen),
   )
 }
 
@@ -18,10 +24,16 @@ fn steps(found: Changeover) -> List<Text> {
 
 fn left_alone(found: Changeover) -> List<Text> { found.left_alone.map(roa => "{roa}") }
 
+fn warnings(found: Changeover) -> List<Text> {
+  found.warnings.map(warning => "{warning.route}: {warning.before} to {warning.after}")
+}
+
 test "another origin's block goes up before the block around it" {
-  found = changeover([64500, 64501], "AS64500 10.0.0.0/16, AS64501 10.0.5.0/24")
+  seen = "AS64510 10.0.9.0/24, AS64501 10.0.5.0/24"
+  found = changeover([64500, 64501], "AS64500 10.0.0.0/16, AS64501 10.0.5.0/24", seen: seen)
   expect steps(found) == ["add AS64501 10.0.5.0/24-24", "add AS64500 10.0.0.0/16-16"]
   expect left_alone(found) == []
+  expect warnings(found) == ["AS64510 10.0.9.0/24: not found to invalid"]
 }
 
 const shared_block = "AS64500 10.0.0.0/23, AS64500 10.0.0.0/24, AS64500 10.0.1.0/24, "
@@ -48,7 +60,9 @@ test "a step takes in the additions that come between a harm and its cure" {
 }
 
 test "a loose authorization is withdrawn once the tight ones are up" {
-  found = changeover([64500], "AS64500 10.0.0.0/16, AS64500 10.0.1.0/24", "AS64500 10.0.0.0/16-24")
+  announced = "AS64500 10.0.0.0/16, AS64500 10.0.1.0/24"
+  seen = "AS64500 10.0.2.0/24, AS64510 10.0.3.0/24"
+  found = changeover([64500], announced, "AS64500 10.0.0.0/16-24", seen)
   expect steps(found) == [
     "add AS64500 10.0.1.0/24-24",
     "add AS64500 10.0.0.0/16-16",
@@ -56,16 +70,19 @@ test "a loose authorization is withdrawn once the tight ones are up" {
   ]
 
   expect left_alone(found) == []
+  expect warnings(found) == ["AS64500 10.0.2.0/24: valid to invalid"]
 }
 
 test "an origin with no routes is retired, and what isn't mine to withdraw is left alone" {
   published = "AS64510 10.5.0.0/16-24, AS64500 192.0.2.0/24-24, AS64500 10.1.0.0/16-16, "
     + "AS64502 10.6.0.0/16-16, AS64502 10.6.0.0/16-16"
-  found = changeover([64500, 64502], "AS64500 10.1.0.0/16, AS64500 192.0.2.0/24", published)
+  announced = "AS64500 10.1.0.0/16, AS64500 192.0.2.0/24"
+  found = changeover([64500, 64502], announced, published, "AS64511 10.6.1.0/24")
   expect found.plan.authorizations == written.authorizations("AS64500 10.1.0.0/16-16")
   expect found.plan.uncovered == written.routes("AS64500 192.0.2.0/24")
   expect steps(found) == ["withdraw AS64502 10.6.0.0/16-16"]
   expect left_alone(found) == ["AS64500 192.0.2.0/24-24", "AS64510 10.5.0.0/16-24"]
+  expect warnings(found) == ["AS64511 10.6.1.0/24: invalid to not found"]
 }
 
 test "what's left alone never takes the place of one of the plan's" {
@@ -76,7 +93,28 @@ test "what's left alone never takes the place of one of the plan's" {
 
 test "there's nothing to do if just the plan is published" {
   found = changeover([64500], "AS64500 10.1.0.0/16", "AS64500 10.1.0.0/16-16")
-  expect steps(found) == [] and left_alone(found) == []
+  expect steps(found) == [] and left_alone(found) == [] and warnings(found) == []
+}
+
+test "warnings are sorted, and have no repeats" {
+  seen = "AS9 10.0.0.0/9, AS0 10.1.0.0/16, AS9 10.0.0.0/8, AS9 10.0.0.0/9, AS9 10.0.0.0/7"
+  expect warnings(changeover([1], "AS1 10.0.0.0/8", seen: seen)) == [
+    "AS0 10.1.0.0/16: not found to invalid",
+    "AS9 10.0.0.0/8: not found to invalid",
+    "AS9 10.0.0.0/9: not found to invalid",
+  ]
+}
+
+test "a customer whose authorization is left alone isn't cut off" {
+  found = changeover([1], "AS1 10.0.0.0/8", "AS9 10.5.0.0/16", "AS9 10.5.0.0/16")
+  expect warnings(found) == []
+}
+
+test "a seen route holds no step open, even if it has my origin" {
+  announced = "AS1 10.0.0.0/16, AS2 10.0.5.0/24"
+  found = changeover([1, 2], announced, seen: "AS1 10.0.5.0/24")
+  expect steps(found) == steps(changeover([1, 2], announced))
+  expect warnings(found) == ["AS1 10.0.5.0/24: not found to invalid"]
 }
 
 port Router {
@@ -99,7 +137,7 @@ fn ask_router(origin: Origin) -> List<Prefix> {
 
 fn changeover_by_router(origins: [Origin]) -> Changeover {
   published = written.authorizations("AS64500 10.1.0.0/16-16")
-  roa.changeover([Prefix.parse("10.0.0.0/8")], origins, ask_router, published)
+  roa.changeover([Prefix.parse("10.0.0.0/8")], origins, ask_router, published, [])
 }
 
 with Router = FakeRouter { down_for: 64500 }
