@@ -5,14 +5,14 @@
 import roa { Announcement, Family, Origin, Prefix, ZeroOrigin }
 import u128 { U128 }
 
-const depth = 3
+pub const depth = 3
 
-const names: List<Text> = [
+pub const names: List<Text> = [
   "", "0", "1", "00", "01", "10", "11", "000", "001", "010", "011", "100", "101", "110", "111",
 ]
 
 // A set of blocks, with a bit for each of `names`.
-type Blocks = u16 where it < 0x8000
+pub type Blocks = u16 where it < 0x8000
 
 fn blocks_where(is_member: fn(Str) -> Bool) -> Blocks {
   var set: u16 = 0
@@ -39,7 +39,7 @@ fn all_candidates() -> List<Blocks> {
   all
 }
 
-fn members(set: Blocks) -> List<Text> {
+pub fn members(set: Blocks) -> List<Text> {
   var found = List<Text>()
   for at, name in names {
     if (set >> at) & 1 == 1 { found.push(name) }
@@ -53,7 +53,7 @@ const parts: List<Blocks> =
   names.map(top => admitted(top, depth) & blocks_where(name => name.size == depth))
 
 // The blocks that have each of their parts in some holding.
-fn inside(holdings: Blocks) -> Blocks {
+pub fn inside(holdings: Blocks) -> Blocks {
   var held: u16 = 0, filled: u16 = 0
   for at, set in parts {
     if (holdings >> at) & 1 == 1 { held |= set }
@@ -82,15 +82,15 @@ fn can_cover(allowed: [Blocks], left: Blocks, count: Int) -> Bool {
 }
 
 // Where the root is. These reach both ends of each family, and the seam between an address's words.
-table Root  | family: Family | length: Int {
-  top_v4    | :v4            | 0
-  bottom_v4 | :v4            | 29
-  top_v6    | :v6            | 0
-  seam_v6   | :v6            | 62
-  bottom_v6 | :v6            | 125
+pub table Root | family: Family | length: Int {
+  top_v4       | :v4            | 0
+  bottom_v4    | :v4            | 29
+  top_v6       | :v6            | 0
+  seam_v6      | :v6            | 62
+  bottom_v6    | :v6            | 125
 }
 
-fn prefix_at(root: Root, name: Str) -> Prefix {
+pub fn prefix_at(root: Root, name: Str) -> Prefix {
   var address = u128.max_value.shl(128 - root.length)
   for at, digit in name.bytes {
     if digit == '1' {
@@ -101,7 +101,7 @@ fn prefix_at(root: Root, name: Str) -> Prefix {
   Prefix.new(root.family, address, root.length + name.size) else panic("{name} isn't a block")
 }
 
-fn prefixes_at(root: Root, set: Blocks) -> List<Prefix> {
+pub fn prefixes_at(root: Root, set: Blocks) -> List<Prefix> {
   members(set).map(name => prefix_at(root, name))
 }
 
