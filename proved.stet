@@ -79,6 +79,21 @@ pub proof fn prefix_reads_back(block: Prefix) {
   addr.text_round_trip(block.net().first)
 }
 
+// What's printed for an authorization is read back as the same authorization.
+pub proof fn authorization_reads_back(printed: Authorization) {
+  claim Authorization.parse("{printed}") == printed
+
+  prefix_reads_back(printed.prefix)
+  prove not addr.text_of(printed.prefix.net().first).has('-')
+  cut_join(
+    "AS" + decimal(printed.origin),
+    ' ',
+    printed.prefix.cidr_text() + "-" + decimal(printed.max_length),
+  )
+  cut_join(printed.prefix.cidr_text(), '-', decimal(printed.max_length))
+  prove printed.is_written_as("{printed}")
+}
+
 // These two pin down `is_held`, which the claims on `minimize` take as the meaning of the holdings.
 pub proof fn a_holding_holds_its_blocks(held: [Prefix], holding: Prefix, block: Prefix) {
   require held.has(holding), holding.covers(block)

@@ -32,6 +32,8 @@ pub data BadAuthorization { entry: Text }
 
 BadAuthorization is Shown {
   fn text(self) -> Text {
+    claim appears_at(result, "\"" + @entry + "\" isn't an authorization", 0)
+
     "\"{@entry}\" isn't an authorization, such as AS64500 192.0.2.0/24-24"
   }
 }
@@ -39,10 +41,25 @@ BadAuthorization is Shown {
 // Reads the form that an authorization prints in, such as AS64500 10.0.0.0/23-24. Without the dash
 // and the maximum length, the maximum is the prefix's own length.
 pub fn Authorization.parse(text: Str) -> Authorization fails BadAuthorization {
+  claim if succeeds { result.is_written_as(text) }
+  claim every roa: Authorization {
+    if roa.is_written_as(text) { succeeds and result == roa }
+  }
+
+  claim if fails BadAuthorization { entry } { entry == text }
+  claim never panics
+
   read_authorization(text) else fail BadAuthorization { entry: text }
 }
 
 fn read_authorization(text: Str) -> Authorization? {
+  claim if result is some(roa) { roa.is_written_as(text) }
+  claim every roa: Authorization {
+    if roa.is_written_as(text) { result == roa }
+  }
+
+  claim never panics
+
   (origin_text, rest) = (try text.strip_prefix("AS")).cut(' ')
   (prefix_text, max_text) = (try rest).cut('-')
   origin = try Origin.of(try read_number(origin_text))
@@ -54,8 +71,27 @@ fn read_authorization(text: Str) -> Authorization? {
 
 // Reads a number just as it prints, with no sign or leading zero.
 fn read_number(digits: Str) -> Int? {
+  claim if result is some(number) { number >= 0 and digits == decimal(number) }
+  claim every number: Int {
+    if number >= 0 and digits == decimal(number) { result == number }
+  } by {
+    decimal_back(number)
+  }
+
+  proof one_decimal(digits)
   if digits.size > 1 and digits[0] == '0' { return none }
   digits.parse_digits(10)
+}
+
+// The text is what this prints as, but the prefix may be written in any way that `Prefix.parse`
+// reads it, and a maximum length that's the prefix's own may be left out.
+pub spec fn Authorization.is_written_as(self, text: Str) -> Bool {
+  written = (text.cut(' ').1 else "").cut('-').0
+  front = "AS" + decimal(@origin) + " " + written
+  Prefix.parse(written) returns block
+    and block == @prefix
+    and (text == front + "-" + decimal(@max_length)
+      or (text == front and @max_length == @prefix.length))
 }
 
 // Returns whether this authorization makes the announcement valid, by the rule of RFC 6811. One for
