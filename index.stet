@@ -3,18 +3,31 @@
 // Looking up each block above the given one, as Holdings does, can take 129 lookups in a large Set.
 // This takes one binary search, and then follows links back to ever shorter blocks.
 
-import ./prefix { Prefix }
+part proofs/index
+
+import ./prefix { Prefix, precedes }
 
 pub type Index { entries: List<Entry> }
+  claim are_in_order(@entries) and are_linked(@entries)
 
 // `shorter` is the position of the nearest earlier block that's shorter than this one, or -1.
 type Entry { block: Prefix, shorter: Int }
 
 pub fn Index.new(blocks: Set<Prefix>) -> Index {
+  claim every block: Prefix { result.has(block) == blocks.has(block) }
+
+  in_order = sorted(blocks)
   var entries = List<Entry>()
-  for block in blocks.keys().sorted_by(sort_key) {
+  for at, block in in_order {
+    invariant entries.size == at and every done in 0..at { entries[done].block == in_order[done] }
+    invariant are_linked(entries)
+
     var shorter = entries.size - 1
     while shorter >= 0 and entries[shorter].block.length >= block.length {
+      invariant -1 <= shorter < at
+      invariant every between in shorter + 1..at { entries[between].block.length >= block.length }
+      decreases shorter + 1
+
       shorter = entries[shorter].shorter
     }
 
@@ -24,6 +37,19 @@ pub fn Index.new(blocks: Set<Prefix>) -> Index {
   Index { entries }
 }
 
+pub spec fn Index.has(self, block: Prefix) -> Bool {
+  any entry in @entries { entry.block == block }
+}
+
+fn sorted(blocks: Set<Prefix>) -> List<Prefix> {
+  claim every block: Prefix { result.has(block) == blocks.has(block) }
+  claim every j in 0..result.size {
+    every i in 0..j { precedes(result[i], result[j]) }
+  }
+
+  blocks.keys().sorted_by(sort_key)
+}
+
 // In this order, a block is followed at once by all those inside it.
 fn sort_key(block: Prefix) -> (Int, u64, u64, Int) {
   (Int(block.family), block.address.high, block.address.low, block.length)
@@ -31,12 +57,32 @@ fn sort_key(block: Prefix) -> (Int, u64, u64, Int) {
 
 // Returns the blocks that cover `wanted`.
 pub fn Index.covering(self, wanted: Prefix) -> List<Prefix> {
+  claim every block: Prefix { result.has(block) == (@has(block) and block.covers(wanted)) }
+
   var found = List<Prefix>()
 
   // Whatever is between a cover and `wanted` is inside that cover, so no link passes over one.
   var at = @entries.partition_point(entry => sort_key(entry.block) <= sort_key(wanted)) - 1
+  spec last = at
+  prove every i in 0..@entries.size { (i <= last) == not precedes(wanted, @entries[i].block) }
+  prove every i in last + 1..@entries.size { not @entries[i].block.covers(wanted) } by {
+    prefix.cover_comes_first(@entries[i].block, wanted)
+  }
+
   while at >= 0 {
+    invariant -1 <= at <= last
+    invariant every block in found { @has(block) and block.covers(wanted) }
+    invariant every i in at + 1..@entries.size {
+      if @entries[i].block.covers(wanted) { found.has(@entries[i].block) }
+    }
+
+    decreases at + 1
+
     entry = @entries[at]
+    prove every i in entry.shorter + 1..at { not @entries[i].block.covers(wanted) } by {
+      prefix.between_is_longer(@entries[i].block, entry.block, wanted)
+    }
+
     if entry.block.covers(wanted) { found.push(entry.block) }
     at = entry.shorter
   }

@@ -13,7 +13,7 @@ import ./holdings { Holdings, is_held }
 import ./prefix
 import ./routes
 import ./steps
-import ./validator { Validator }
+import ./validator { Validator, verdict_under }
 import ./warnings
 
 pub type Announcement = routes.Announcement
@@ -223,6 +223,9 @@ pub spec fn Plan.is_in_order(self) -> Bool {
 
 // Returns each route's verdict, in the order given, if just these authorizations were published.
 pub fn verdicts(authorizations: [Authorization], seen: [Announcement]) -> List<Verdict> {
+  claim result.size == seen.size
+  claim every at in 0..seen.size { result[at] == verdict_under(authorizations, seen[at]) }
+
   judge = Validator.new(authorizations)
   seen.map(route => judge.verdict(route))
 }

@@ -15,6 +15,11 @@ Verdict is Shown {
   fn text(self) -> Text { @words }
 }
 
+pub spec fn verdict_under(roas: [Authorization], route: Announcement) -> Verdict {
+  if any roa in roas { roa.admits(route) } { return :valid }
+  if any roa in roas { roa.prefix.covers(route.prefix) } { :invalid } else { :not_found }
+}
+
 pub type Validator {
   blocks: Index,
   // The greatest maximum length among the authorizations that have each origin and prefix.
@@ -22,8 +27,18 @@ pub type Validator {
 }
 
 pub fn Validator.new(roas: [Authorization]) -> Validator {
+  claim every route: Announcement { result.expected(route) == verdict_under(roas, route) }
+
   var max_lengths = Map<Announcement, Length>()
-  for roa in roas {
+  for at, roa in roas {
+    invariant every done in roas[..at] {
+      max_lengths.get(done.top()) is some(longest) and done.max_length <= longest
+    }
+
+    invariant every top, longest in max_lengths {
+      any done in roas[..at] { done.top() == top and done.max_length == longest }
+    }
+
     edit longest = max_lengths.get_or_insert(roa.top(), roa.max_length)
     longest = max(longest, roa.max_length)
   }
@@ -32,6 +47,8 @@ pub fn Validator.new(roas: [Authorization]) -> Validator {
 }
 
 pub fn Validator.verdict(self, route: Announcement) -> Verdict {
+  claim result == @expected(route)
+
   covers = @blocks.covering(route.prefix)
   if covers.is_empty() { return :not_found }
 
@@ -42,4 +59,21 @@ pub fn Validator.verdict(self, route: Announcement) -> Verdict {
   })
 
   if is_admitted { :valid } else { :invalid }
+}
+
+// The verdict, in terms of what a Validator keeps.
+pub spec fn Validator.expected(self, route: Announcement) -> Verdict {
+  is_admitted = route.origin != 0 and any top, longest in @max_lengths {
+    top.origin == route.origin
+      and @blocks.has(top.prefix)
+      and top.prefix.covers(route.prefix)
+      and route.prefix.length <= longest
+  }
+
+  if is_admitted { return :valid }
+  if any block: Prefix { @blocks.has(block) and block.covers(route.prefix) } {
+    :invalid
+  } else {
+    :not_found
+  }
 }

@@ -32,6 +32,41 @@ pub proof fn is_in_one_half(whole: Prefix, inner: Prefix) {
   next_bit_chooses(whole.address, inner.address, whole.length)
 }
 
+// The order is IPv4 before IPv6, then by address, with a block before those inside it.
+pub spec fn precedes(a: Prefix, b: Prefix) -> Bool {
+  if a.family != b.family { return a.family == :v4 }
+  if a.address != b.address { return is_lower(a.address, b.address) }
+  a.length < b.length
+}
+
+spec fn is_lower(a: U128, b: U128) -> Bool {
+  a.high < b.high or (a.high == b.high and a.low < b.low)
+}
+
+pub proof fn cover_comes_first(outer: Prefix, inner: Prefix) {
+  claim if outer.covers(inner) { not precedes(inner, outer) }
+
+  mask_rounds_down(outer.address, inner.address, outer.length, outer.length)
+}
+
+// A block that comes after `outer`, and no later than something inside it, is longer than it.
+pub proof fn between_is_longer(outer: Prefix, between: Prefix, inner: Prefix) {
+  require precedes(outer, between), not precedes(inner, between)
+  claim if outer.covers(inner) { outer.length < between.length }
+
+  mask_rounds_down(between.address, inner.address, between.length, outer.length)
+}
+
+// A mask gives the nearest start of a block at or below the address.
+proof fn mask_rounds_down(start: U128, address: U128, length: Length, count: Length) {
+  claim not is_lower(address, leading_bits(address, count)) by bits
+  claim if leading_bits(start, length) == start
+      and length <= count
+      and not is_lower(address, start) {
+    not is_lower(leading_bits(address, count), start)
+  } by bits
+}
+
 // No block is empty.
 pub spec fn Prefix.first_single(self) -> Prefix {
   claim result.length == @family.width and @covers(result)
