@@ -127,7 +127,12 @@ pub fn Prefix.covers(self, other: Prefix) -> Bool {
 
 // The address with every bit after the length set. For IPv4 that includes the 96 unused bits, which
 // makes no difference to the order of two of these.
-internal fn Prefix.last_address(self) -> U128 { @address.bit_or(u128.max_value.shr(@length)) }
+internal fn Prefix.last_address(self) -> U128 {
+  claim result.value() == @address.value() + (1 << (128 - @length)) - 1
+
+  proof set_bits_add_up(@address, @length)
+  @address.bit_or(u128.max_value.shr(@length))
+}
 
 // The block that this is one half of, or none for a whole family's addresses.
 internal fn Prefix.parent(self) -> Prefix? {

@@ -67,6 +67,19 @@ proof fn mask_rounds_down(start: U128, address: U128, length: Length, count: Len
   } by bits
 }
 
+proof fn set_bits_add_up(address: U128, count: Length) {
+  require leading_bits(address, count) == address
+
+  spec last = address.bit_or(u128.max_value.shr(count))
+  claim if count <= 64 {
+    last.high == address.high + (1 << (64 - count)) - 1
+      and address.low == 0
+      and last.low == (1 << 64) - 1
+  } else {
+    last.high == address.high and last.low == address.low + (1 << (128 - count)) - 1
+  } by bits
+}
+
 // No block is empty.
 pub spec fn Prefix.first_single(self) -> Prefix {
   claim result.length == @family.width and @covers(result)
