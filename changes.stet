@@ -110,3 +110,7 @@ pub spec fn are_by_origin(roas: [Authorization]) -> Bool {
     }
   }
 }
+
+pub spec fn in_sequence(additions: [Authorization], withdrawals: [Authorization]) -> [Change] {
+  additions.map(roa => Change.add(roa)) + withdrawals.map(roa => Change.withdraw(roa))
+}

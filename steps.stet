@@ -4,10 +4,13 @@
 // first addition that covers it until the first that admits it, so no step may end in between.
 // Once the additions are done the whole plan is published, so each withdrawal is a step by itself.
 
+part proofs/steps
+
 import ./changes { Change }
 import ./index { Index }
 import ./prefix { Prefix }
 import ./routes { Announcement, Authorization }
+import ./validator { verdict_under }
 
 // `exposed` has the announcements that are not found before the first step.
 pub fn cut(
@@ -15,26 +18,78 @@ pub fn cut(
   withdrawals: [Authorization],
   exposed: [Announcement],
 ) -> List<List<Change>> {
-  waits_for = find_waits(additions, exposed)
+  proved require have_distinct_tops(additions), spare(additions, exposed)
+  claim joined(result) == changes.in_sequence(additions, withdrawals)
+  claim every n in 0..result.size {
+    result[n].size > 0 and every count in 1..=result[n].size {
+      done = min(joined(result[..n]).size + count, additions.size)
+      spare(additions[..done], exposed) == (count == result[n].size)
+    }
+  }
+
+  all = additions.map(roa => Change.add(roa)) + withdrawals.map(roa => Change.withdraw(roa))
+  waits_for = find_waits(additions, exposed) + List.filled(withdrawals.size, 0)
+  prove every count: Int {
+    if count >= 1 {
+      are_settled(waits_for, count) == spare(additions[..min(count, additions.size)], exposed)
+    }
+  } by {
+    cases count <= additions.size
+  }
+
+  split(all, waits_for)
+}
+
+// These additions make none of the routes invalid.
+pub spec fn spare(added: [Authorization], exposed: [Announcement]) -> Bool {
+  every route in exposed { verdict_under(added, route) != :invalid }
+}
+
+pub spec fn joined(steps: [List<Change>]) -> [Change] { steps.flat_map(step => step) }
+
+// Ends each step as soon as it has all that its changes wait for.
+fn split(all: [Change], waits_for: [Int]) -> List<List<Change>> {
+  proved require waits_for.size == all.size, are_settled(waits_for, all.size)
+  claim joined(result) == all
+  claim end_when_settled(result, waits_for)
+
   var steps = List<List<Change>>(), start = 0, due = 0
-  for at in 0..additions.size {
-    due = max(due, waits_for[at])
+  for at, awaited in waits_for {
+    invariant 0 <= start <= at and joined(steps) == all[..start]
+    invariant end_when_settled(steps, waits_for)
+    invariant every done in 0..at { waits_for[done] <= due }
+    invariant due == 0 or any done in 0..at { waits_for[done] == due }
+    invariant every count in start + 1..=at { not are_settled(waits_for, count) }
+
+    due = max(due, awaited)
+    prove are_settled(waits_for, at + 1) == (due <= at)
     if due <= at {
-      steps.push(additions[start..=at].map(roa => Change.add(roa)))
+      proof one_more_step(steps, all[start..=at], waits_for)
+      steps.push(all[start..=at])
       start = at + 1
     }
   }
 
-  for roa in withdrawals { steps.push([:withdraw(roa)]) }
   steps
 }
 
 // For each addition, the position of the last one that's needed to admit the routes that it's the
 // first to cover.
 fn find_waits(additions: [Authorization], exposed: [Announcement]) -> List<Int> {
+  proved require have_distinct_tops(additions), spare(additions, exposed)
+  claim result.size == additions.size
+  claim every count in 1..=additions.size {
+    are_settled(result, count) == spare(additions[..count], exposed)
+  }
+
   positions = Positions.new(additions)
   var waits_for = List.filled(additions.size, 0)
-  for route in exposed {
+  for at, route in exposed {
+    invariant waits_for.size == additions.size
+    invariant every count in 1..=additions.size {
+      are_settled(waits_for, count) == spare(additions[..count], exposed[..at])
+    }
+
     (covered_at, admitted_at) = positions.firsts(additions, route)
     if covered_at < admitted_at {
       waits_for[covered_at] = max(waits_for[covered_at], admitted_at)
@@ -48,8 +103,13 @@ fn find_waits(additions: [Authorization], exposed: [Announcement]) -> List<Int> 
 type Positions { blocks: Index, of_block: Map<Prefix, Int>, of_top: Map<Announcement, Int> }
 
 fn Positions.new(additions: [Authorization]) -> Positions {
+  proved require have_distinct_tops(additions)
+  claim result.are_of(additions)
+
   var of_block = Map<Prefix, Int>(), of_top = Map<Announcement, Int>()
   for at, roa in additions {
+    invariant are_positions(of_block, of_top, additions[..at])
+
     if not of_block.has(roa.prefix) { of_block[roa.prefix] = at }
     of_top[roa.top()] = at
   }
@@ -60,8 +120,24 @@ fn Positions.new(additions: [Authorization]) -> Positions {
 // The positions of the first addition that covers the route, and of the first that admits it. Each
 // is the number of additions if there's none.
 fn Positions.firsts(self, additions: [Authorization], route: Announcement) -> (Int, Int) {
+  proved require @are_of(additions)
+  claim 0 <= result.0 <= additions.size and 0 <= result.1 <= additions.size
+  claim every count in 0..=additions.size {
+    (verdict_under(additions[..count], route) == :invalid) == (result.0 < count <= result.1)
+  }
+
+  covers = @blocks.covering(route.prefix)
   var covered_at = additions.size, admitted_at = additions.size
-  for block in @blocks.covering(route.prefix) {
+  for done, block in covers {
+    invariant 0 <= covered_at <= additions.size and 0 <= admitted_at <= additions.size
+    invariant covered_at == additions.size or additions[covered_at].prefix.covers(route.prefix)
+    invariant admitted_at == additions.size or additions[admitted_at].admits(route)
+    invariant every i in 0..additions.size {
+      if covers[..done].has(additions[i].prefix) {
+        covered_at <= i and (admitted_at <= i or not additions[i].admits(route))
+      }
+    }
+
     covered_at = min(covered_at, @of_block[block])
     top = Announcement { origin: route.origin, prefix: block }
     if @of_top.get(top) is some(at) and additions[at].admits(route) {
@@ -69,5 +145,11 @@ fn Positions.firsts(self, additions: [Authorization], route: Announcement) -> (I
     }
   }
 
+  prove every i in 0..covered_at { not additions[i].prefix.covers(route.prefix) }
+  prove every i in 0..admitted_at { not additions[i].admits(route) }
   (covered_at, admitted_at)
+}
+
+pub spec fn have_distinct_tops(roas: [Authorization]) -> Bool {
+  roas.all_distinct(roa => roa.top())
 }

@@ -1,0 +1,49 @@
+// What the loops that cut the steps keep true.
+
+part of steps
+
+// None of the first `count` changes waits for one after them.
+spec fn are_settled(waits_for: [Int], count: Int) -> Bool {
+  every at in 0..waits_for.size {
+    if at < count { waits_for[at] < count }
+  }
+}
+
+spec fn end_when_settled(steps: [List<Change>], waits_for: [Int]) -> Bool {
+  every n in 0..steps.size {
+    steps[n].size > 0 and every count in 1..=steps[n].size {
+      are_settled(waits_for, joined(steps[..n]).size + count) == (count == steps[n].size)
+    }
+  }
+}
+
+proof fn one_more_step(steps: [List<Change>], step: [Change], waits_for: [Int]) {
+  require end_when_settled(steps, waits_for), step.size > 0
+  require every count in 1..=step.size {
+    are_settled(waits_for, joined(steps).size + count) == (count == step.size)
+  }
+
+  claim joined(steps + [step]) == joined(steps) + step
+  claim end_when_settled(steps + [step], waits_for)
+
+  prove every n in 0..=steps.size { (steps + [step])[..n] == steps[..n] }
+}
+
+spec fn Positions.are_of(self, additions: [Authorization]) -> Bool {
+  are_positions(@of_block, @of_top, additions)
+    and every block: Prefix { @blocks.has(block) == @of_block.has(block) }
+}
+
+spec fn are_positions(
+  of_block: Map<Prefix, Int>,
+  of_top: Map<Announcement, Int>,
+  additions: [Authorization],
+) -> Bool {
+  (every block, at in of_block { 0 <= at < additions.size and additions[at].prefix == block })
+    and (every _, at in of_top { 0 <= at < additions.size })
+    and every at in 0..additions.size {
+      of_block.get(additions[at].prefix) is some(first)
+        and first <= at
+        and of_top.get(additions[at].top()) == at
+    }
+}
