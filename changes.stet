@@ -114,3 +114,26 @@ pub spec fn are_by_origin(roas: [Authorization]) -> Bool {
 pub spec fn in_sequence(additions: [Authorization], withdrawals: [Authorization]) -> [Change] {
   additions.map(roa => Change.add(roa)) + withdrawals.map(roa => Change.withdraw(roa))
 }
+
+// What's published once these changes have been made, one after another.
+pub spec fn applied(published: [Authorization], done: [Change]) -> [Authorization] {
+  last = done.last() else return published
+  before = applied(published, done[..done.size - 1])
+  match last {
+    :add(roa) => before + [roa]
+    :withdraw(roa) => before.filter(other => other != roa)
+  }
+}
+
+// Additions come before withdrawals, and each are in the order of `goes_before`.
+pub spec fn are_in_order(all: [Change]) -> Bool {
+  every j in 0..all.size {
+    every i in 0..j {
+      match (all[i], all[j]) {
+        (:add(a), :add(b)) | (:withdraw(a), :withdraw(b)) => goes_before(a, b)
+        (:add(_), :withdraw(_)) => true
+        (:withdraw(_), :add(_)) => false
+      }
+    }
+  }
+}

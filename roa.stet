@@ -7,12 +7,14 @@ must be proved
 must only panic explicitly
 must terminate
 
-import ./changes { Difference }
+part proofs/changeover
+
+import ./changes { Difference, applied }
 import ./cover { smallest_cover }
 import ./holdings { Holdings, is_held }
 import ./prefix
 import ./routes
-import ./steps
+import ./steps { joined }
 import ./validator { Validator, verdict_under }
 import ./warnings
 
@@ -255,6 +257,38 @@ pub fn changeover<E>(
   published: [Authorization],
   seen: [Announcement],
 ) -> Changeover fails ZeroOrigin | E {
+  // The plan is exact for the answers that the lookup gave. So in the claims below, the routes that
+  // the plan lists are just those that the lookup did.
+  claim if succeeds {
+    every route: Announcement {
+      result.plan.admits(route) == (was_listed(route) and is_held(holdings, route.prefix))
+        and result.plan.uncovered.has(route)
+          == (was_listed(route) and not is_held(holdings, route.prefix))
+    }
+  }
+
+  claim if succeeds {
+    result.plan.is_smallest() and every roa in result.plan.authorizations {
+      roa.origin != 0 and is_held(holdings, roa.prefix)
+    }
+  }
+
+  claim if succeeds {
+    result.is_safe(published) and result.has_small_steps(published)
+  }
+
+  claim if succeeds { result.makes_due_changes(holdings, origins, published) }
+  claim if succeeds { result.ends_at_plan(published) }
+  claim if succeeds { result.warns_exactly(published, seen) }
+  claim if succeeds { result.is_in_order() }
+
+  claim fails == (origins.has(0) or look_up_one failed _)
+  claim if origins.has(0) { fails ZeroOrigin }
+  claim before look_up_one(origin, _) { not origins.has(0) and is_due(origins, origin) }
+  claim if succeeds {
+    every origin in origins { look_up_one(origin) called }
+  }
+
   if origins.has(0) { fail ZeroOrigin {} }
   changeover_for(holdings, origins, look_up_all(origins, announced_by), published, seen)
 }
@@ -266,16 +300,124 @@ fn changeover_for(
   published: [Authorization],
   seen: [Announcement],
 ) -> Changeover {
+  proved require routes.can_be_admitted(announced)
+  claim result.plan == plan_for(holdings, announced)
+  claim result.is_safe(published)
+  claim result.has_small_steps(published)
+  claim result.makes_due_changes(holdings, origins, published)
+  claim result.ends_at_plan(published)
+  claim result.warns_exactly(published, seen)
+  claim result.is_in_order()
+
   plan = plan_for(holdings, announced)
   Difference { additions, withdrawals, left_alone } =
     Difference.new(holdings, origins, plan.authorizations, published)
   before = Validator.new(published)
-  exposed = announced.keys().filter(route => before.verdict(route) == :not_found)
+  exposed = before.not_found_among(announced)
   after = Validator.new(plan.authorizations + left_alone)
-  Changeover {
+  prove every route: Announcement { plan.lists(route) == announced.has(route) }
+  prove every route: Announcement {
+    exposed.has(route) == (plan.lists(route) and verdict_under(published, route) == :not_found)
+  }
+
+  prove is_setting(plan, holdings, published, additions, withdrawals, exposed)
+  proof whole_plan_spares(plan, holdings, published, additions, withdrawals, exposed)
+  made = Changeover {
     plan,
     steps: steps.cut(additions, withdrawals, exposed),
     left_alone,
     warnings: warnings.find(Set.of(seen).difference(announced), before, after),
   }
+
+  spec all = changes.in_sequence(additions, withdrawals)
+  proof steps_are_safe_and_small(made, holdings, published, additions, withdrawals, exposed)
+  proof sequence_has(additions, withdrawals)
+  proof published_after(published, additions, withdrawals, all.size)
+  prove all[..all.size] == joined(made.steps)
+  prove made.ends_at_plan(published)
+  prove every route: Announcement {
+    after.expected(route) == verdict_under(applied(published, joined(made.steps)), route)
+  } by {
+    same_verdicts(
+      made.plan.authorizations + made.left_alone,
+      applied(published, joined(made.steps)),
+      route,
+    )
+  }
+
+  made
+}
+
+// The route is one of the announcements that the plan was made for, held or not.
+pub spec fn Plan.lists(self, route: Announcement) -> Bool {
+  @admits(route) or @uncovered.has(route)
+}
+
+// After these changes, none of the plan's announcements has a worse verdict than it had before.
+pub spec fn Plan.is_spared(self, published: [Authorization], done: [Change]) -> Bool {
+  every route: Announcement {
+    if @lists(route) {
+      not verdict_under(applied(published, done), route)
+        .is_worse_than(verdict_under(published, route))
+    }
+  }
+}
+
+pub spec fn Changeover.is_safe(self, published: [Authorization]) -> Bool {
+  every n in 0..@steps.size { @plan.is_spared(published, joined(@steps[..n + 1])) }
+}
+
+// No step is empty, or could have ended sooner.
+pub spec fn Changeover.has_small_steps(self, published: [Authorization]) -> Bool {
+  every n in 0..@steps.size {
+    @steps[n].size > 0 and every count in 1..@steps[n].size {
+      not @plan.is_spared(published, joined(@steps[..n]) + @steps[n][..count])
+    }
+  }
+}
+
+pub spec fn Changeover.makes_due_changes(
+  self,
+  holdings: [Prefix],
+  origins: [Origin],
+  published: [Authorization],
+) -> Bool {
+  every roa: Authorization {
+    is_planned = @plan.authorizations.has(roa)
+    is_mine = origins.has(roa.origin) and is_held(holdings, roa.prefix)
+    joined(@steps).has(:add(roa)) == (is_planned and not published.has(roa))
+      and joined(@steps).has(:withdraw(roa)) == (published.has(roa) and not is_planned and is_mine)
+      and @left_alone.has(roa) == (published.has(roa) and not is_planned and not is_mine)
+  }
+}
+
+// The steps end with just the plan and what's left alone published.
+pub spec fn Changeover.ends_at_plan(self, published: [Authorization]) -> Bool {
+  every roa: Authorization {
+    applied(published, joined(@steps)).has(roa)
+      == (@plan.authorizations.has(roa) or @left_alone.has(roa))
+  }
+}
+
+pub spec fn Changeover.warns_exactly(
+  self,
+  published: [Authorization],
+  seen: [Announcement],
+) -> Bool {
+  every warning: Warning {
+    @warnings.has(warning)
+      == (seen.has(warning.route)
+        and not @plan.lists(warning.route)
+        and warning.before == verdict_under(published, warning.route)
+        and warning.after == verdict_under(applied(published, joined(@steps)), warning.route)
+        and warning.before != warning.after)
+  }
+}
+
+// Every list is sorted, and has no repeats.
+pub spec fn Changeover.is_in_order(self) -> Bool {
+  @plan.is_in_order()
+    and changes.are_in_order(joined(@steps))
+    and changes.are_by_origin(@left_alone)
+    and warnings.are_in_order(@warnings)
 }

@@ -20,12 +20,7 @@ pub fn cut(
 ) -> List<List<Change>> {
   proved require have_distinct_tops(additions), spare(additions, exposed)
   claim joined(result) == changes.in_sequence(additions, withdrawals)
-  claim every n in 0..result.size {
-    result[n].size > 0 and every count in 1..=result[n].size {
-      done = min(joined(result[..n]).size + count, additions.size)
-      spare(additions[..done], exposed) == (count == result[n].size)
-    }
-  }
+  claim end_when_spared(result, additions, exposed)
 
   all = additions.map(roa => Change.add(roa)) + withdrawals.map(roa => Change.withdraw(roa))
   waits_for = find_waits(additions, exposed) + List.filled(withdrawals.size, 0)
@@ -43,6 +38,20 @@ pub fn cut(
 // These additions make none of the routes invalid.
 pub spec fn spare(added: [Authorization], exposed: [Announcement]) -> Bool {
   every route in exposed { verdict_under(added, route) != :invalid }
+}
+
+// Each step ends at the first of its changes after which the additions so far spare the routes.
+pub spec fn end_when_spared(
+  steps: [List<Change>],
+  additions: [Authorization],
+  exposed: [Announcement],
+) -> Bool {
+  every n in 0..steps.size {
+    steps[n].size > 0 and every count in 1..=steps[n].size {
+      done = min(joined(steps[..n]).size + count, additions.size)
+      spare(additions[..done], exposed) == (count == steps[n].size)
+    }
+  }
 }
 
 pub spec fn joined(steps: [List<Change>]) -> [Change] { steps.flat_map(step => step) }

@@ -20,6 +20,10 @@ pub spec fn verdict_under(roas: [Authorization], route: Announcement) -> Verdict
   if any roa in roas { roa.prefix.covers(route.prefix) } { :invalid } else { :not_found }
 }
 
+pub spec fn Verdict.is_worse_than(self, other: Verdict) -> Bool {
+  self != other and (self == :invalid or other == :valid)
+}
+
 pub type Validator {
   blocks: Index,
   // The greatest maximum length among the authorizations that have each origin and prefix.
@@ -59,6 +63,14 @@ pub fn Validator.verdict(self, route: Announcement) -> Verdict {
   })
 
   if is_admitted { :valid } else { :invalid }
+}
+
+pub fn Validator.not_found_among(self, announced: Set<Announcement>) -> List<Announcement> {
+  claim every route: Announcement {
+    result.has(route) == (announced.has(route) and @expected(route) == :not_found)
+  }
+
+  announced.filter(route => @verdict(route) == :not_found).into_list()
 }
 
 // The verdict, in terms of what a Validator keeps.

@@ -7,11 +7,37 @@ import ./validator { Validator, Verdict }
 pub data Warning { route: Announcement, before: Verdict, after: Verdict }
 
 pub fn find(watched: Set<Announcement>, first: Validator, last: Validator) -> List<Warning> {
+  claim every warning: Warning {
+    result.has(warning) == (watched.has(warning.route) and is_due(warning, first, last))
+  }
+
+  claim are_in_order(result)
+
+  in_order = routes.sorted(watched)
   var found = List<Warning>()
-  for route in routes.sorted(watched) {
+  for at, route in in_order {
+    invariant every warning: Warning {
+      found.has(warning) == (in_order[..at].has(warning.route) and is_due(warning, first, last))
+    }
+
+    invariant are_in_order(found)
+
     warning = Warning { route, before: first.verdict(route), after: last.verdict(route) }
     if warning.before != warning.after { found.push(warning) }
   }
 
   found
+}
+
+pub spec fn is_due(warning: Warning, first: Validator, last: Validator) -> Bool {
+  warning.before == first.expected(warning.route)
+    and warning.after == last.expected(warning.route)
+    and warning.before != warning.after
+}
+
+// They're sorted by route, and no route comes twice.
+pub spec fn are_in_order(listed: [Warning]) -> Bool {
+  every j in 0..listed.size {
+    every i in 0..j { routes.comes_before(listed[i].route, listed[j].route) }
+  }
 }
