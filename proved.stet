@@ -1,9 +1,12 @@
 // Laws that join several of the package's functions. This file is only here for its proofs.
 
 import addr
+import ./changes { applied }
 import ./holdings { is_held }
 import ./prefix { Prefix }
-import ./roa { Announcement, Authorization, Origin, Plan, ZeroOrigin }
+import ./roa { Announcement, Authorization, Changeover, Origin, Plan, Warning, ZeroOrigin }
+import ./steps { joined }
+import ./validator { verdict_under }
 
 // The harms that an operator is spared, for any table of routes that a lookup might read.
 pub fn plan_from_table(holdings: [Prefix], table: Map<Origin, List<Prefix>>) -> Plan
@@ -64,6 +67,98 @@ pub fn plan_from_partial_table(
   claim if fails NoRoutes(problem) { look_up failed problem }
 
   roa.minimize(holdings, origins, origin => look_up(table, origin))
+}
+
+// The harms that an operator is spared in a changeover, for any table of routes.
+pub fn changeover_from_table(
+  holdings: [Prefix],
+  table: Map<Origin, List<Prefix>>,
+  published: [Authorization],
+  seen: [Announcement],
+) -> Changeover fails ZeroOrigin {
+  claim fails == table.has(0)
+
+  // No step takes a live route offline.
+  claim if succeeds {
+    every n in 0..result.steps.size {
+      now = applied(published, joined(result.steps[..n + 1]))
+      every route: Announcement {
+        if is_in(table, route) and not is_dropped(published, route) { not is_dropped(now, route) }
+      }
+    }
+  }
+
+  // Nor is anyone else's route cut off without a word.
+  claim if succeeds {
+    now = applied(published, joined(result.steps))
+    every route in seen {
+      if not is_in(table, route) and is_dropped(now, route) and not is_dropped(published, route) {
+        any warning in result.warnings { warning.route == route and warning.after == :invalid }
+      }
+    }
+  }
+
+  // A customer's or an upstream's authorization is still there at the end.
+  claim if succeeds {
+    every roa in published {
+      if not table.has(roa.origin) or not is_held(holdings, roa.prefix) {
+        applied(published, joined(result.steps)).has(roa)
+      }
+    }
+  }
+
+  claim never panics
+
+  made =
+    roa.changeover(holdings, table.keys(), origin => table.get(origin) else [], published, seen)
+  prove every route: Announcement { made.plan.lists(route) == is_in(table, route) }
+  spec last = applied(published, joined(made.steps))
+  prove every route in seen {
+    if not is_in(table, route) and is_dropped(last, route) and not is_dropped(published, route) {
+      made.warnings.has(Warning { route, before: verdict_under(published, route), after: :invalid })
+    }
+  }
+
+  made
+}
+
+pub spec fn is_in(table: Map<Origin, List<Prefix>>, route: Announcement) -> Bool {
+  table.get(route.origin) is some(blocks) and blocks.has(route.prefix)
+}
+
+// A router that validates drops the route.
+pub spec fn is_dropped(roas: [Authorization], route: Announcement) -> Bool {
+  (any roa in roas { roa.prefix.covers(route.prefix) })
+    and not any roa in roas { roa.admits(route) }
+}
+
+// A changeover's lookups and failures are those that `plan_from_partial_table` claims of
+// minimizing.
+pub fn changeover_from_partial_table(
+  holdings: [Prefix],
+  origins: [Origin],
+  table: Map<Origin, List<Prefix>>,
+  published: [Authorization],
+  seen: [Announcement],
+) -> Changeover {
+  claim before look_up(_, origin) { origins.has(origin) and look_up(_, origin) never called }
+  claim if succeeds {
+    every origin in origins { look_up(_, origin) called }
+  }
+
+  claim before look_up(_, origin) {
+    every at in 0..origins.size {
+      if not origins[..=at].has(origin) { look_up(_, origins[at]) called }
+    }
+  }
+
+  claim (fails ZeroOrigin) == origins.has(0)
+  claim before look_up(_, _) { not origins.has(0) }
+  claim fails == (origins.has(0) or look_up failed _)
+  claim before look_up(_, _) { look_up never failed }
+  claim if fails NoRoutes(problem) { look_up failed problem }
+
+  roa.changeover(holdings, origins, origin => look_up(table, origin), published, seen)
 }
 
 pub data NoRoutes { origin: Origin }

@@ -196,3 +196,18 @@ proof fn steps_are_safe_and_small(
     prove made.steps[n][..made.steps[n].size] == made.steps[n]
   }
 }
+
+// Once the lookups are done, a seen route never changes the plan or the steps.
+pub proof fn seen_routes_only_warn(
+  holdings: [Prefix],
+  origins: [Origin],
+  announced: Set<Announcement>,
+  published: [Authorization],
+  seen: [Announcement],
+) {
+  require routes.can_be_admitted(announced)
+
+  spec watched = changeover_for(holdings, origins, announced, published, seen)
+  spec blind = changeover_for(holdings, origins, announced, published, [])
+  claim watched.plan == blind.plan and watched.steps == blind.steps
+}
