@@ -3,6 +3,7 @@
 import ./holdings { Holdings, is_held }
 import ./prefix { Prefix }
 import ./routes { Authorization, Origin }
+import ./sets { set_of, without }
 
 pub type Change = add(Authorization) | withdraw(Authorization)
 
@@ -44,9 +45,9 @@ pub fn Difference.new(
   claim are_inner_first(result.additions) and are_inner_first(result.withdrawals)
   claim are_by_origin(result.left_alone)
 
-  wanted = Set.of(planned)
-  present = Set.of(published)
-  unplanned = present.difference(wanted)
+  wanted = set_of(planned)
+  present = set_of(published)
+  unplanned = without(present, wanted)
   listed = Set.of(origins)
   space = Holdings.new(held)
   unwanted = unplanned.filter(roa => listed.has(roa.origin) and space.contains(roa.prefix))
@@ -56,9 +57,9 @@ pub fn Difference.new(
   }
 
   Difference {
-    additions: inner_first(wanted.difference(present)),
+    additions: inner_first(without(wanted, present)),
     withdrawals: inner_first(unwanted),
-    left_alone: by_origin(unplanned.difference(unwanted)),
+    left_alone: by_origin(without(unplanned, unwanted)),
   }
 }
 

@@ -10,6 +10,7 @@ import ./changes { Change }
 import ./index { Index }
 import ./prefix { Prefix }
 import ./routes { Announcement, Authorization }
+import ./sets { set_of }
 import ./validator { verdict_under }
 
 // `exposed` has the announcements that are not found before the first step.
@@ -18,14 +19,17 @@ pub fn cut(
   withdrawals: [Authorization],
   exposed: [Announcement],
 ) -> List<List<Change>> {
-  proved require have_distinct_tops(additions), spare(additions, exposed)
-  claim joined(result) == changes.in_sequence(additions, withdrawals)
-  claim end_when_spared(result, additions, exposed)
+  // These conditions aren't a `proved require`, since each program that uses the package would have
+  // to prove that again, with all that it rests on.
+  claim if have_distinct_tops(additions) and spare(additions, exposed) {
+    joined(result) == changes.in_sequence(additions, withdrawals)
+      and end_when_spared(result, additions, exposed)
+  }
 
   all = additions.map(roa => Change.add(roa)) + withdrawals.map(roa => Change.withdraw(roa))
   waits_for = find_waits(additions, exposed) + List.filled(withdrawals.size, 0)
   prove every count: Int {
-    if count >= 1 {
+    if have_distinct_tops(additions) and spare(additions, exposed) and count >= 1 {
       are_settled(waits_for, count) == spare(additions[..min(count, additions.size)], exposed)
     }
   } by {
@@ -58,8 +62,8 @@ pub spec fn joined(steps: [List<Change>]) -> [Change] { steps.flat_map(step => s
 
 // Ends each step as soon as it has all that its changes wait for.
 fn split(all: [Change], waits_for: [Int]) -> List<List<Change>> {
-  proved require waits_for.size == all.size, are_settled(waits_for, all.size)
-  claim joined(result) == all
+  require waits_for.size == all.size
+  claim if are_settled(waits_for, all.size) { joined(result) == all }
   claim end_when_settled(result, waits_for)
 
   var steps = List<List<Change>>(), start = 0, due = 0
@@ -85,21 +89,24 @@ fn split(all: [Change], waits_for: [Int]) -> List<List<Change>> {
 // For each addition, the position of the last one that's needed to admit the routes that it's the
 // first to cover.
 fn find_waits(additions: [Authorization], exposed: [Announcement]) -> List<Int> {
-  proved require have_distinct_tops(additions), spare(additions, exposed)
   claim result.size == additions.size
-  claim every count in 1..=additions.size {
-    are_settled(result, count) == spare(additions[..count], exposed)
+  claim if have_distinct_tops(additions) {
+    every count in 1..=additions.size {
+      are_settled(result, count) == spare(additions[..count], exposed)
+    }
   }
 
   positions = Positions.new(additions)
   var waits_for = List.filled(additions.size, 0)
   for at, route in exposed {
     invariant waits_for.size == additions.size
-    invariant every count in 1..=additions.size {
-      are_settled(waits_for, count) == spare(additions[..count], exposed[..at])
+    invariant if have_distinct_tops(additions) {
+      every count in 1..=additions.size {
+        are_settled(waits_for, count) == spare(additions[..count], exposed[..at])
+      }
     }
 
-    (covered_at, admitted_at) = positions.firsts(additions, route)
+    (covered_at, admitted_at) = positions.firsts(route)
     if covered_at < admitted_at {
       waits_for[covered_at] = max(waits_for[covered_at], admitted_at)
     }
@@ -109,11 +116,17 @@ fn find_waits(additions: [Authorization], exposed: [Announcement]) -> List<Int> 
 }
 
 // Where each block first comes among the additions, and where it comes with each origin.
-type Positions { blocks: Index, of_block: Map<Prefix, Int>, of_top: Map<Announcement, Int> }
+type Positions {
+  additions: [Authorization],
+  blocks: Index,
+  of_block: Map<Prefix, Int>,
+  of_top: Map<Announcement, Int>,
+}
+  claim are_positions(@of_block, @of_top, @additions)
+  claim every block: Prefix { @blocks.has(block) == @of_block.has(block) }
 
 fn Positions.new(additions: [Authorization]) -> Positions {
-  proved require have_distinct_tops(additions)
-  claim result.are_of(additions)
+  claim result.additions == additions
 
   var of_block = Map<Prefix, Int>(), of_top = Map<Announcement, Int>()
   for at, roa in additions {
@@ -123,39 +136,46 @@ fn Positions.new(additions: [Authorization]) -> Positions {
     of_top[roa.top()] = at
   }
 
-  Positions { blocks: Index.new(Set.of(of_block.keys())), of_block, of_top }
+  Positions { additions, blocks: Index.new(set_of(of_block.keys())), of_block, of_top }
 }
 
 // The positions of the first addition that covers the route, and of the first that admits it. Each
 // is the number of additions if there's none.
-fn Positions.firsts(self, additions: [Authorization], route: Announcement) -> (Int, Int) {
-  proved require @are_of(additions)
-  claim 0 <= result.0 <= additions.size and 0 <= result.1 <= additions.size
-  claim every count in 0..=additions.size {
-    (verdict_under(additions[..count], route) == :invalid) == (result.0 < count <= result.1)
+fn Positions.firsts(self, route: Announcement) -> (Int, Int) {
+  claim 0 <= result.0 <= @additions.size and 0 <= result.1 <= @additions.size
+  claim if have_distinct_tops(@additions) {
+    every count in 0..=@additions.size {
+      (verdict_under(@additions[..count], route) == :invalid) == (result.0 < count <= result.1)
+    }
   }
 
   covers = @blocks.covering(route.prefix)
-  var covered_at = additions.size, admitted_at = additions.size
+  var covered_at = @additions.size, admitted_at = @additions.size
   for done, block in covers {
-    invariant 0 <= covered_at <= additions.size and 0 <= admitted_at <= additions.size
-    invariant covered_at == additions.size or additions[covered_at].prefix.covers(route.prefix)
-    invariant admitted_at == additions.size or additions[admitted_at].admits(route)
-    invariant every i in 0..additions.size {
-      if covers[..done].has(additions[i].prefix) {
-        covered_at <= i and (admitted_at <= i or not additions[i].admits(route))
+    invariant 0 <= covered_at <= @additions.size and 0 <= admitted_at <= @additions.size
+    invariant covered_at == @additions.size or @additions[covered_at].prefix.covers(route.prefix)
+    invariant admitted_at == @additions.size or @additions[admitted_at].admits(route)
+    invariant every i in 0..@additions.size {
+      if have_distinct_tops(@additions) and covers[..done].has(@additions[i].prefix) {
+        covered_at <= i and (admitted_at <= i or not @additions[i].admits(route))
       }
     }
 
     covered_at = min(covered_at, @of_block[block])
     top = Announcement { origin: route.origin, prefix: block }
-    if @of_top.get(top) is some(at) and additions[at].admits(route) {
+    if @of_top.get(top) is some(at) and @additions[at].admits(route) {
       admitted_at = min(admitted_at, at)
     }
   }
 
-  prove every i in 0..covered_at { not additions[i].prefix.covers(route.prefix) }
-  prove every i in 0..admitted_at { not additions[i].admits(route) }
+  prove if have_distinct_tops(@additions) {
+    every i in 0..covered_at { not @additions[i].prefix.covers(route.prefix) }
+  }
+
+  prove if have_distinct_tops(@additions) {
+    every i in 0..admitted_at { not @additions[i].admits(route) }
+  }
+
   (covered_at, admitted_at)
 }
 

@@ -3,6 +3,7 @@
 import ./index { Index }
 import ./prefix { Length, Prefix }
 import ./routes { Announcement, Authorization }
+import ./sets { set_of }
 
 // These are in order from best to worst.
 pub table Verdict | words: Str {
@@ -47,7 +48,7 @@ pub fn Validator.new(roas: [Authorization]) -> Validator {
     longest = max(longest, roa.max_length)
   }
 
-  Validator { blocks: Index.new(Set.of(roas.map(roa => roa.prefix))), max_lengths }
+  Validator { blocks: Index.new(set_of(roas.map(roa => roa.prefix))), max_lengths }
 }
 
 pub fn Validator.verdict(self, route: Announcement) -> Verdict {

@@ -29,21 +29,16 @@ proof fn one_more_step(steps: [List<Change>], step: [Change], waits_for: [Int]) 
   prove every n in 0..=steps.size { (steps + [step])[..n] == steps[..n] }
 }
 
-spec fn Positions.are_of(self, additions: [Authorization]) -> Bool {
-  are_positions(@of_block, @of_top, additions)
-    and every block: Prefix { @blocks.has(block) == @of_block.has(block) }
-}
-
 spec fn are_positions(
   of_block: Map<Prefix, Int>,
   of_top: Map<Announcement, Int>,
   additions: [Authorization],
 ) -> Bool {
   (every block, at in of_block { 0 <= at < additions.size and additions[at].prefix == block })
-    and (every _, at in of_top { 0 <= at < additions.size })
+    and (every top, at in of_top { 0 <= at < additions.size and additions[at].top() == top })
     and every at in 0..additions.size {
       of_block.get(additions[at].prefix) is some(first)
         and first <= at
-        and of_top.get(additions[at].top()) == at
+        and of_top.has(additions[at].top())
     }
 }

@@ -1,6 +1,7 @@
 #!/bin/sh
 # Adds the package to a new project, as README.md says to. `stet add` proves some claims for an
-# arbitrary lookup, so it can fail even though `stet prove` passes here.
+# arbitrary lookup, so it can fail even though `stet prove` passes here. So can the proof of a
+# program that uses the package, which has to prove the package's guards again.
 set -eu
 
 package=$(pwd)
@@ -10,3 +11,16 @@ cd "$project"
 
 stet new . tool empty
 stet add "$package" net/roa
+
+cat > src/main.stet <<'END'
+import net/roa { Authorization }
+
+fn main() {
+  published = [Authorization.parse("AS1 10.0.0.0/8-9")]
+  blocks = [published[0].prefix]
+  plan = roa.minimize(blocks, [1], _ => blocks)
+  found = roa.changeover(blocks, [1], _ => blocks, published, plan.uncovered)
+  Console.print("{found.steps} {roa.verdicts(published, plan.uncovered)}")
+}
+END
+stet prove
