@@ -33,9 +33,9 @@
 - An authorization's text is a capital `AS`, the origin, one space and a prefix, and then perhaps a
   dash and the maximum length, which is otherwise the prefix's own. Anything else is refused, such
   as a number out of range, a sign, a leading zero or an extra space.
-- A route is `valid` if some authorization admits it, `not found` if no authorization's prefix covers
-  it, and otherwise `invalid`. That's from best to worst. Any origin's authorization can make a route
-  invalid, AS0's too.
+- A route is `valid` if some authorization admits it, `not found` if no authorization's prefix
+  covers it, and otherwise `invalid`. That's from best to worst. Any origin's authorization can make
+  a route invalid, AS0's too.
 - A changeover has the plan, the lookups and the failures that minimizing has. It adds what's in the
   plan and isn't published. It withdraws what's published and isn't in the plan, if I listed its
   origin and hold all of its prefix. The rest is left alone, and counts in every verdict, but never

@@ -3,7 +3,8 @@
 A Stet package that computes the smallest set of route origin authorizations (ROAs) that covers
 what a network announces, and nothing else. A loose maximum length lets an attacker announce a
 forged more-specific block that still looks valid, so these use one only where every block that it
-admits is really announced. IPv4 and IPv6 work alike.
+admits is really announced. IPv4 and IPv6 work alike. It also gives the steps that take you safely
+from what you've published to that plan.
 
 **An authorization admits nothing unannounced, its own prefix included.** If you announce
 10.0.0.0/24 and 10.0.1.0/24 but not 10.0.0.0/23, they aren't joined as `10.0.0.0/23-24`. That would
@@ -77,10 +78,74 @@ routers first, put their answers in a Map, and call
 
 Both lists are sorted by origin, then IPv4 before IPv6, then by address and length. A plan for 1.5
 million announcements takes about 1.3 seconds and 280 MB. `plan.admits` tries each authorization in
-turn, so it suits spot checks: 80,000 calls on a plan of 80,000 take about 7 seconds.
+turn, so it suits spot checks: 80,000 calls on a plan of 80,000 take about 7 seconds. To check a
+whole table, use `verdicts`.
+
+## From what's published to the plan
+Order matters. If a /16's authorization goes up before that of your other origin's /24 inside it,
+the /24 turns invalid. `changeover` takes what `minimize` does, the authorizations that are
+published, and the routes seen on the internet from any origin:
+
+```stet
+import net/roa { Announcement, Authorization, Prefix }
+
+fn main() {
+  holdings = [Prefix.parse("10.0.0.0/8")]
+  mine = [Prefix.parse("10.0.0.0/16"), Prefix.parse("10.0.1.0/24")]
+  published = [
+    Authorization.parse("AS64500 10.0.0.0/16-24"),
+    Authorization.parse("AS64510 10.5.0.0/16"),
+  ]
+
+  seen = [Announcement { origin: 64500, prefix: Prefix.parse("10.0.2.0/24") }]
+  found = roa.changeover(holdings, [64500], _ => mine, published, seen)
+  for warning in found.warnings {
+    Console.print("{warning.route} goes from {warning.before} to {warning.after}")
+  }
+
+  for authorization in found.left_alone { Console.print("left alone: {authorization}") }
+  for at, step in found.steps {
+    for change in step { Console.print("step {at + 1}: {change}") }
+  }
+}
+```
+
+```text
+AS64500 10.0.2.0/24 goes from valid to invalid
+left alone: AS64510 10.5.0.0/16-16
+step 1: add AS64500 10.0.1.0/24-24
+step 2: add AS64500 10.0.0.0/16-16
+step 3: withdraw AS64500 10.0.0.0/16-24
+```
+
+**Read the warnings first.** The steps protect your announcements, which are all that the lookup
+lists. A seen route may be a hijack, so it never changes the plan or the steps. If the plan cuts off
+a customer, you only get a warning.
+
+Submit each step's changes together. A step ends as soon as none of your announcements has a worse
+verdict than it had before the first. Additions come before withdrawals. Within each, IPv4 comes
+before IPv6, and then they go by last address, longest prefix, origin and maximum length.
+
+An authorization that isn't in the plan is withdrawn if you listed its origin and hold all of its
+prefix. So to retire an origin, list it with no routes. The others are left alone, and may be loose.
+
+| Name | What it is |
+|-|-|
+| `Authorization.parse(text)` | Reads `AS64500 10.0.0.0/23-24`, AS0 too. Without the `-24`, the maximum is the prefix's own length. It fails with `BadAuthorization` for anything else. |
+| `verdicts(authorizations, routes)` | Each route's `Verdict`, in the order given. From best to worst, it's `:valid` if an authorization admits it, `:not_found` if no authorization's prefix covers it, and otherwise `:invalid`. |
+| `changeover(holdings, origins, announced_by, published, seen)` | Returns a `Changeover`. Its lookups and failures are those of `minimize`. Both lists may be in any order, and repeats count once. |
+| `found.plan` | The plan that `minimize` returns. |
+| `found.steps` | Each is a list of `Change`s, which are `:add(authorization)` or `:withdraw(authorization)`. |
+| `found.left_alone` | What's published, and is neither in the plan nor withdrawn. It's sorted as the plan is, and then by maximum length. |
+| `found.warnings` | Each seen `route` that isn't yours and ends with another verdict, with the verdicts `before` and `after`. They're sorted as `uncovered` is. |
+
+For a million routes against a million authorizations, `verdicts` takes 1 to 2 seconds. With a
+million announcements too, `changeover` takes about 6 seconds, or 13 if every route is inside a
+hundred nested authorizations, and under 1 GB.
 
 ## What's proved
-For any holdings, and whatever the lookup answers, even if it reads a file that's changing:
+Of `minimize`, for any holdings, and whatever the lookup answers, even if it reads a file that's
+changing:
 - If 0 is among the origins, `minimize` fails with `ZeroOrigin`. No plan that it returns has an
   authorization for AS0.
 - Every announcement inside the holdings is covered by an authorization for its origin.
@@ -91,8 +156,20 @@ For any holdings, and whatever the lookup answers, even if it reads a file that'
   one without losing an announcement, or admitting a block that's unannounced or not held.
 - Both lists are sorted, and neither has the same origin and prefix twice.
 
-For a lookup that reads any Map, and fails for an origin that isn't in it:
-- `minimize` fails with `ZeroOrigin` just when 0 is among the origins, and then looks up nothing.
+Of `changeover`, in the same way, and for any published authorizations and seen routes:
+- All of the above holds of it and its plan.
+- After every step, none of your announcements has a worse verdict than it had before the first. No
+  step is empty, or could have ended sooner.
+- It adds just what's in the plan and isn't published. It withdraws just what's published and isn't
+  in the plan, has an origin that you listed, and is wholly held. `left_alone` has the rest.
+- Making the changes one after another ends with just the plan and what's left alone published.
+- There's a warning, with both verdicts, for every seen route that isn't yours and ends with another
+  verdict, and for no other.
+- The changes, what's left alone and the warnings are in the orders given above, with no repeats.
+- Given the lookup's answers, the plan and the steps are the same as if no route were seen.
+
+Of both, for a lookup that reads any Map, and fails for an origin that isn't in it:
+- It fails with `ZeroOrigin` just when 0 is among the origins, and then looks up nothing.
 - Otherwise each of your origins is looked up once, in the order given, and no other is.
 - With no origin 0, it fails just when a lookup does, with the same failure, and looks up nothing
   after that.
@@ -108,18 +185,26 @@ For any prefix and any authorization:
 - `Prefix.parse` accepts just CIDR notation that has a length, with no bit set after it. It returns
   that block, whose length is the number after the slash. Otherwise its `BadPrefix` holds the whole
   text, and its message quotes that.
+- `Authorization.parse` accepts just what an authorization prints as, but with the prefix in any
+  form that `Prefix.parse` reads, and perhaps without a maximum length that's the prefix's own. It
+  returns that authorization. Otherwise its `BadAuthorization` holds the whole text, and its message
+  quotes that. A printed authorization reads back the same.
+- A change prints as `add` or `withdraw`, a space and the authorization.
+- `verdicts` gives each route the verdict that's described above, in the order given.
 - Converting from or to an `addr.Net` keeps the family, the address and the length.
 
 The package's own loops end, and its indexes and arithmetic can't panic. Nor can `Prefix.parse`,
-`prefix.net()`, or `minimize` with a lookup that reads a Map. The laws that join several functions
-are in [proved.stet](proved.stet).
+`Authorization.parse`, `prefix.net()`, or `minimize` or `changeover` with a lookup that reads a Map.
+The laws that join several functions are in [proved.stet](proved.stet).
 
 ## Where the proofs stop
-- They can't know whether your lookup tells the truth, or whether you've listed every origin.
+- They can't know whether your lookup tells the truth, or whether you've listed every origin,
+  every published authorization and every route that matters.
+- They take a step's changes to happen at once, and say nothing of a validator that has only some.
 - They see the lookup through a one-line helper, `look_up_one`. That it passes the origin in and the
   answer out unchanged is proved for a lookup that depends only on the origin, and is only tested
-  with one that uses a port. `minimize`'s own claims on how often it's called only count the
-  helper's calls, and suppose that the lookup doesn't itself call `minimize`.
+  with one that uses a port. The claims of `minimize` and `changeover` on how often it's called only
+  count the helper's calls, and suppose that the lookup doesn't itself call either.
 - They rely on std's claims, and take the way that an address is written from std's `addr`.
 - They say nothing of time or memory.
 
@@ -131,11 +216,16 @@ are in [proved.stet](proved.stet).
 
 ## What's only tested
 - That a lookup that uses a port is called in the same way as one that reads a Map.
-- The examples at the end of a `BadPrefix`'s message, and the words of a `ZeroOrigin`'s.
-- That `stet add` accepts the package.
-- That the example above prints what's shown, and that a lookup doesn't compile if it writes a file,
+- That a changeover's plan is the very one that `minimize` returns. Both are proved to keep the same
+  rules.
+- The examples at the end of a `BadPrefix`'s or a `BadAuthorization`'s message, and the words of a
+  `ZeroOrigin`'s and of a verdict.
+- That `stet add` accepts the package, and `stet prove` a program that uses it.
+- That the examples above print what's shown, and that a lookup doesn't compile if it writes a file,
   uses the network or runs a program.
-- That a plan for 1.5 million announcements finishes. Its time and memory were measured by hand.
+- That a plan for 1.5 million announcements finishes, as do verdicts and changeovers for a million
+  routes and authorizations. Their time and memory were measured by hand.
 
 The tests also compare `minimize` with a search through all the sets of authorizations, for every
-subset of a tree of 15 blocks.
+subset of a tree of 15 blocks. In the same tree, they compare verdicts and changeovers with a model
+that works out every verdict again after each change.

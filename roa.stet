@@ -1,5 +1,6 @@
 // Computes the smallest set of route origin authorizations (ROAs) that covers what a network
-// announces, and nothing else. Start with `minimize`.
+// announces, and nothing else. Start with `minimize`, or with `changeover` if you've already
+// published some.
 
 pub module
 

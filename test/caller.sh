@@ -9,15 +9,23 @@ programs=$(mktemp -d "$package/tmp/caller_XXXXXX")
 trap 'rm -rf "$programs"' EXIT
 cd "$programs"
 
-# Prints the README's code block in this language.
-readme_block() { sed -n "/^\`\`\`$1\$/,/^\`\`\`\$/p" "$package/README.md" | sed '1d;$d'; }
+# Prints one of the README's code blocks. Takes its language, and which of those it is.
+readme_block() {
+  awk -v fence='```'"$1" -v wanted="$2" '
+    $0 == "```" { inside = 0 }
+    inside { print }
+    $0 == fence { inside = (++count == wanted) }
+  ' "$package/README.md"
+}
 
-echo "The README's example prints what the README says."
-readme_block stet | sed 's|^import net/roa|import roa|' > example.stet
-readme_block text > expected.txt
-test -s expected.txt
-stet run example.stet > printed.txt
-diff expected.txt printed.txt
+echo "The README's examples print what the README says."
+for number in 1 2; do
+  readme_block stet $number | sed 's|^import net/roa|import roa|' > example.stet
+  readme_block text $number > expected.txt
+  test -s expected.txt
+  stet run example.stet > printed.txt
+  diff expected.txt printed.txt
+done
 
 # Writes a program whose lookup runs a statement first. Takes the module that it needs, and then the
 # statement.
