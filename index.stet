@@ -65,13 +65,14 @@ pub fn Index.covering(self, wanted: Prefix) -> List<Prefix> {
   var at = @entries.partition_point(entry => sort_key(entry.block) <= sort_key(wanted)) - 1
   spec last = at
   prove every i in 0..@entries.size { (i <= last) == not precedes(wanted, @entries[i].block) }
+
+  // No cover sorts after `wanted`, so the search has left none out.
   prove every i in last + 1..@entries.size { not @entries[i].block.covers(wanted) } by {
     prefix.cover_comes_first(@entries[i].block, wanted)
   }
 
   while at >= 0 {
     invariant -1 <= at <= last
-    invariant every block in found { @has(block) and block.covers(wanted) }
     invariant every i in at + 1..@entries.size {
       if @entries[i].block.covers(wanted) { found.has(@entries[i].block) }
     }

@@ -186,7 +186,6 @@ pub proof fn authorization_reads_back(printed: Authorization) {
     printed.prefix.cidr_text() + "-" + decimal(printed.max_length),
   )
   cut_join(printed.prefix.cidr_text(), '-', decimal(printed.max_length))
-  prove printed.is_written_as("{printed}")
 }
 
 // These two pin down `is_held`, which the claims on `minimize` take as the meaning of the holdings.

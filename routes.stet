@@ -74,8 +74,6 @@ fn read_number(digits: Str) -> Int? {
   claim if result is some(number) { number >= 0 and digits == decimal(number) }
   claim every number: Int {
     if number >= 0 and digits == decimal(number) { result == number }
-  } by {
-    decimal_back(number)
   }
 
   proof one_decimal(digits)

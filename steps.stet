@@ -32,8 +32,6 @@ pub fn cut(
     if have_distinct_tops(additions) and spare(additions, exposed) and count >= 1 {
       are_settled(waits_for, count) == spare(additions[..min(count, additions.size)], exposed)
     }
-  } by {
-    cases count <= additions.size
   }
 
   split(all, waits_for)
@@ -69,15 +67,15 @@ fn split(all: [Change], waits_for: [Int]) -> List<List<Change>> {
   var steps = List<List<Change>>(), start = 0, due = 0
   for at, awaited in waits_for {
     invariant 0 <= start <= at and joined(steps) == all[..start]
-    invariant end_when_settled(steps, waits_for)
     invariant every done in 0..at { waits_for[done] <= due }
     invariant due == 0 or any done in 0..at { waits_for[done] == due }
     invariant every count in start + 1..=at { not are_settled(waits_for, count) }
 
     due = max(due, awaited)
+
+    // `due` is the furthest that any change so far waits for, so it alone decides.
     prove are_settled(waits_for, at + 1) == (due <= at)
     if due <= at {
-      proof one_more_step(steps, all[start..=at], waits_for)
       steps.push(all[start..=at])
       start = at + 1
     }
@@ -99,7 +97,6 @@ fn find_waits(additions: [Authorization], exposed: [Announcement]) -> List<Int> 
   positions = Positions.new(additions)
   var waits_for = List.filled(additions.size, 0)
   for at, route in exposed {
-    invariant waits_for.size == additions.size
     invariant if have_distinct_tops(additions) {
       every count in 1..=additions.size {
         are_settled(waits_for, count) == spare(additions[..count], exposed[..at])

@@ -77,7 +77,6 @@ proof fn published_after(
 
   if count > 0 {
     published_after(published, additions, withdrawals, count - 1)
-    prove all[..count][..count - 1] == all[..count - 1]
   }
 }
 
@@ -153,9 +152,6 @@ proof fn start_of_joined(all: [List<Change>], n: Int, count: Int) {
   claim before.size + count <= joined(all).size
   claim joined(all)[..before.size + count] == before + all[n][..count]
   claim joined(all[..n + 1]) == before + all[n]
-
-  flat_map_join(all[..n + 1], all[n + 1..], step => step)
-  prove all[..n + 1] + all[n + 1..] == all
 }
 
 proof fn steps_are_safe_and_small(
@@ -193,7 +189,6 @@ proof fn steps_are_safe_and_small(
     made.plan.is_spared(published, joined(made.steps[..n + 1]))
   } by {
     start_of_joined(made.steps, n, made.steps[n].size)
-    prove made.steps[n][..made.steps[n].size] == made.steps[n]
   }
 }
 

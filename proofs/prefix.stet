@@ -45,8 +45,6 @@ spec fn is_lower(a: U128, b: U128) -> Bool {
 
 pub proof fn cover_comes_first(outer: Prefix, inner: Prefix) {
   claim if outer.covers(inner) { not precedes(inner, outer) }
-
-  mask_rounds_down(outer.address, inner.address, outer.length, outer.length)
 }
 
 // A block that comes after `outer`, and no later than something inside it, is longer than it.

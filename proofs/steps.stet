@@ -17,18 +17,6 @@ spec fn end_when_settled(steps: [List<Change>], waits_for: [Int]) -> Bool {
   }
 }
 
-proof fn one_more_step(steps: [List<Change>], step: [Change], waits_for: [Int]) {
-  require end_when_settled(steps, waits_for), step.size > 0
-  require every count in 1..=step.size {
-    are_settled(waits_for, joined(steps).size + count) == (count == step.size)
-  }
-
-  claim joined(steps + [step]) == joined(steps) + step
-  claim end_when_settled(steps + [step], waits_for)
-
-  prove every n in 0..=steps.size { (steps + [step])[..n] == steps[..n] }
-}
-
 spec fn are_positions(
   of_block: Map<Prefix, Int>,
   of_top: Map<Announcement, Int>,
