@@ -47,6 +47,13 @@ ZeroOrigin is Shown {
   fn text(self) -> Text { "origin 0 is reserved, and no route can have it" }
 }
 
+// The step size that was given to `changeover_with_step_size` is below 1.
+pub data BadStepSize { size: Int }
+
+BadStepSize is Shown {
+  fn text(self) -> Text { "the step size is {@size}, but has to be at least 1" }
+}
+
 // Returns the fewest authorizations that admit exactly what `origins` announce inside `holdings`.
 // `announced_by` lists an origin's prefixes of both families, and is called once for each origin.
 // If it fails, so does this, since publishing a partial plan could make live routes invalid.
@@ -291,7 +298,26 @@ pub fn changeover<E>(
   }
 
   if origins.has(0) { fail ZeroOrigin {} }
-  changeover_for(holdings, origins, look_up_all(origins, announced_by), published, seen)
+  changeover_for(holdings, origins, look_up_all(origins, announced_by), published, seen, 1)
+}
+
+// Does what `changeover` does, but each step has `step_size` changes, and the last has what's left.
+// A step has more only if ending it there would leave one of your announcements worse off, and then
+// it ends as soon as none is. If the size is below 1, this fails before any lookup.
+//
+// This isn't an optional parameter of `changeover`, since callers that give no size would then have
+// to handle `BadStepSize` too.
+pub fn changeover_with_step_size<E>(
+  holdings: [Prefix],
+  origins: [Origin],
+  announced_by: readonly fn(Origin) -> List<Prefix> fails E,
+  published: [Authorization],
+  seen: [Announcement],
+  step_size: Int,
+) -> Changeover fails ZeroOrigin | BadStepSize | E {
+  if origins.has(0) { fail ZeroOrigin {} }
+  if step_size < 1 { fail BadStepSize { size: step_size } }
+  changeover_for(holdings, origins, look_up_all(origins, announced_by), published, seen, step_size)
 }
 
 fn changeover_for(
@@ -300,6 +326,7 @@ fn changeover_for(
   announced: Set<Announcement>,
   published: [Authorization],
   seen: [Announcement],
+  step_size: Int,
 ) -> Changeover {
   proved require routes.can_be_admitted(announced)
   claim result.plan == plan_for(holdings, announced)
@@ -325,7 +352,7 @@ fn changeover_for(
   proof whole_plan_spares(plan, holdings, published, additions, withdrawals, exposed)
   made = Changeover {
     plan,
-    steps: steps.cut(additions, withdrawals, exposed),
+    steps: steps.cut(additions, withdrawals, exposed, step_size),
     left_alone,
     warnings: warnings.find(Set.of(seen).difference(announced), before, after),
   }

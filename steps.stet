@@ -1,8 +1,10 @@
-// Cuts a changeover's changes into the smallest steps that leave no announcement worse off.
+// Cuts a changeover's changes into steps that leave no announcement worse off. Each is as near to
+// the step size as that allows, and only the last may be smaller.
 //
 // Adding an authorization can only harm a route that was not found. That route is invalid from the
 // first addition that covers it until the first that admits it, so no step may end in between.
-// Once the additions are done the whole plan is published, so each withdrawal is a step by itself.
+// Once the additions are done the whole plan is published, so a step may end after any
+// withdrawal.
 
 part proofs/steps
 
@@ -18,6 +20,7 @@ pub fn cut(
   additions: [Authorization],
   withdrawals: [Authorization],
   exposed: [Announcement],
+  step_size: Int,
 ) -> List<List<Change>> {
   // These conditions aren't a `proved require`, since each program that uses the package would have
   // to prove that again, with all that it rests on.
@@ -34,7 +37,7 @@ pub fn cut(
     }
   }
 
-  split(all, waits_for)
+  split(all, waits_for, step_size)
 }
 
 // These additions make none of the routes invalid.
@@ -58,8 +61,8 @@ pub spec fn end_when_spared(
 
 pub spec fn joined(steps: [List<Change>]) -> [Change] { steps.flat_map(step => step) }
 
-// Ends each step as soon as it has all that its changes wait for.
-fn split(all: [Change], waits_for: [Int]) -> List<List<Change>> {
+// Ends each step as soon as it's full, and has all that its changes wait for.
+fn split(all: [Change], waits_for: [Int], step_size: Int) -> List<List<Change>> {
   require waits_for.size == all.size
   claim if are_settled(waits_for, all.size) { joined(result) == all }
   claim end_when_settled(result, waits_for)
@@ -75,7 +78,8 @@ fn split(all: [Change], waits_for: [Int]) -> List<List<Change>> {
 
     // `due` is the furthest that any change so far waits for, so it alone decides.
     prove are_settled(waits_for, at + 1) == (due <= at)
-    if due <= at {
+    is_full = at + 1 - start >= step_size or at + 1 == all.size
+    if is_full and due <= at {
       steps.push(all[start..=at])
       start = at + 1
     }

@@ -199,10 +199,11 @@ pub proof fn seen_routes_only_warn(
   announced: Set<Announcement>,
   published: [Authorization],
   seen: [Announcement],
+  step_size: Int,
 ) {
   require routes.can_be_admitted(announced)
 
-  spec watched = changeover_for(holdings, origins, announced, published, seen)
-  spec blind = changeover_for(holdings, origins, announced, published, [])
+  spec watched = changeover_for(holdings, origins, announced, published, seen, step_size)
+  spec blind = changeover_for(holdings, origins, announced, published, [], step_size)
   claim watched.plan == blind.plan and watched.steps == blind.steps
 }

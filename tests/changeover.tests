@@ -1,4 +1,4 @@
-import roa { Changeover, Origin, Prefix, ZeroOrigin }
+import roa { BadAuthorization, BadPrefix, BadStepSize, Changeover, Origin, Prefix, ZeroOrigin }
 import ./written
 
 // The holdings are 10.0.0.0/8.
@@ -15,6 +15,24 @@ fn changeover(
     origin => mine.filter(route => route.origin == origin).map(route => route.prefix),
     written.authorizations(published),
     written.routes(seen),
+  )
+}
+
+fn with_size(
+  step_size: Int,
+  origins: [Origin],
+  announced: Str,
+  published: Str = "",
+  seen: Str = "",
+) -> Changeover {
+  mine = written.routes(announced)
+  roa.changeover_with_step_size(
+    [Prefix.parse("10.0.0.0/8")],
+    origins,
+    origin => mine.filter(route => route.origin == origin).map(route => route.prefix),
+    written.authorizations(published),
+    written.routes(seen),
+    step_size,
   )
 }
 
@@ -117,6 +135,79 @@ test "a seen route holds no step open, even if it has my origin" {
   expect warnings(found) == ["AS1 10.0.5.0/24: not found to invalid"]
 }
 
+const five_blocks = "AS64500 10.1.0.0/16, AS64500 10.2.0.0/16, AS64500 10.3.0.0/16, "
+  + "AS64500 10.4.0.0/16, AS64500 10.5.0.0/16"
+
+const five_additions: List<Text> = [
+  "add AS64500 10.1.0.0/16-16",
+  "add AS64500 10.2.0.0/16-16",
+  "add AS64500 10.3.0.0/16-16",
+  "add AS64500 10.4.0.0/16-16",
+  "add AS64500 10.5.0.0/16-16",
+]
+
+test "each step has as many changes as the size, and the last has what's left" {
+  expect steps(with_size(2, [64500], five_blocks)) == [
+    "add AS64500 10.1.0.0/16-16, add AS64500 10.2.0.0/16-16",
+    "add AS64500 10.3.0.0/16-16, add AS64500 10.4.0.0/16-16",
+    "add AS64500 10.5.0.0/16-16",
+  ]
+}
+
+test "a size that has room for all the changes gives one step" {
+  size = each(5, 1_000_000, Int.max_value())
+  expect steps(with_size(size, [64500], five_blocks)) == [five_additions.join(", ")]
+}
+
+test "size 1 gives the steps that no size does" {
+  expect steps(with_size(1, [64500], five_blocks)) == five_additions
+  expect steps(changeover([64500], five_blocks)) == five_additions
+}
+
+test "the size changes the steps, and not the warnings" {
+  announced = "AS64500 10.0.0.0/16, AS64500 10.0.1.0/24"
+  by_two = with_size(2, [64500], announced, "AS64500 10.0.0.0/16-24", "AS64500 10.0.2.0/24")
+  by_three = with_size(3, [64500], announced, "AS64500 10.0.0.0/16-24", "AS64500 10.0.2.0/24")
+  additions = "add AS64500 10.0.1.0/24-24, add AS64500 10.0.0.0/16-16"
+  expect steps(by_two) == [additions, "withdraw AS64500 10.0.0.0/16-24"]
+  expect steps(by_three) == ["{additions}, withdraw AS64500 10.0.0.0/16-24"]
+  expect warnings(each(by_two, by_three)) == ["AS64500 10.0.2.0/24: valid to invalid"]
+}
+
+test "a step may have both additions and withdrawals" {
+  published = "AS64502 10.7.0.0/16-16, AS64502 10.6.0.0/16-16, AS64510 10.5.0.0/16-24"
+  found = with_size(2, [64500, 64502], "AS64500 10.9.0.0/16", published)
+  expect steps(found) == [
+    "add AS64500 10.9.0.0/16-16, withdraw AS64502 10.6.0.0/16-16",
+    "withdraw AS64502 10.7.0.0/16-16",
+  ]
+
+  expect left_alone(found) == ["AS64510 10.5.0.0/16-24"]
+}
+
+test "with a size and no changes, there are no steps" {
+  expect steps(with_size(10, [64500], "AS64500 10.1.0.0/16", "AS64500 10.1.0.0/16-16")) == []
+}
+
+test "a step goes past its size to spare an announcement, and the next counts from there" {
+  // Ending the first step after two changes would make 64501's route invalid.
+  expect steps(with_size(2, [64500, 64501], "{five_blocks}, AS64501 10.2.0.0/16")) == [
+    "add AS64500 10.1.0.0/16-16, add AS64500 10.2.0.0/16-16, add AS64501 10.2.0.0/16-16",
+    "add AS64500 10.3.0.0/16-16, add AS64500 10.4.0.0/16-16",
+    "add AS64500 10.5.0.0/16-16",
+  ]
+}
+
+test "size 1 doesn't part changes that have to go together" {
+  expect steps(with_size(1, [64500, 64501], "AS64500 10.1.0.0/16, AS64501 10.1.0.0/16"))
+    == ["add AS64500 10.1.0.0/16-16, add AS64501 10.1.0.0/16-16"]
+}
+
+test "changes that have to go together count one by one toward the size" {
+  found = with_size(3, [64500, 64501], "{five_blocks}, AS64501 10.2.0.0/16")
+  expect found.steps.map(step => step.size) == [3, 3]
+}
+
 port Router {
   announced(origin: Origin) readonly within 5s -> routes(List<Prefix>) | down
 }
@@ -135,9 +226,17 @@ fn ask_router(origin: Origin) -> List<Prefix> {
   found
 }
 
-fn changeover_by_router(origins: [Origin]) -> Changeover {
+// The list of failures shows that a caller who gives no size needn't handle `BadStepSize`.
+fn changeover_by_router(origins: [Origin]) -> Changeover
+    fails ZeroOrigin | RouterDown | BadAuthorization | BadPrefix {
   published = written.authorizations("AS64500 10.1.0.0/16-16")
   roa.changeover([Prefix.parse("10.0.0.0/8")], origins, ask_router, published, [])
+}
+
+fn with_size_by_router(step_size: Int, origins: [Origin]) -> Changeover {
+  holdings = [Prefix.parse("10.0.0.0/8")]
+  published = written.authorizations("AS64500 10.1.0.0/16-16")
+  roa.changeover_with_step_size(holdings, origins, ask_router, published, [], step_size)
 }
 
 with Router = FakeRouter { down_for: 64500 }
@@ -155,4 +254,22 @@ test "origin 0 is refused before any lookup" {
 test "a failed lookup gives the caller's failure, and no steps" {
   expect changeover_by_router([1, 64500, 2]) fails RouterDown { origin: 64500 }
   expect Router.announced.calls.size == 2
+}
+
+test "a size below 1 is refused before any lookup, with a failure that holds it" {
+  given = each(0, -3, Int.min_value())
+  expect with_size_by_router(given, [64500]) fails BadStepSize { size } and size == given
+  expect Router.announced never called
+}
+
+expect "{BadStepSize { size: -3 }}" == "the step size is -3, but has to be at least 1"
+
+test "origin 0 is refused ahead of a bad size" {
+  expect with_size_by_router(each(0, 10), [64500, 0]) fails ZeroOrigin
+  expect Router.announced never called
+}
+
+test "with a size, the lookups and their failures are the same" {
+  expect with_size_by_router(10, [3, 1, 3, 64500, 2]) fails RouterDown { origin: 64500 }
+  expect Router.announced.calls.map(call => call.args.origin) == [3, 1, 64500]
 }
