@@ -2,7 +2,7 @@
 // has. The model applies one change at a time, and works out every verdict again after each.
 
 import random
-import roa { Announcement, Authorization, Change, Origin, Warning }
+import roa { Announcement, Authorization, Change, Changeover, Origin, Warning }
 import ./model { Blocks, Root, depth, names }
 
 data Route { origin: Origin, name: Text }
@@ -43,8 +43,29 @@ fn modeled(root: Root, real: Authorization) -> Roa {
   Roa { origin: real.origin, name, max_size: real.max_length - root.length }
 }
 
+// A step takes `size` changes, or what's left, and then one more for as long as it isn't safe to
+// stop. `safe_counts` has each number of changes after which it is.
+fn cut_by_size(all: [Change], safe_counts: [Int], size: Int) -> List<List<Change>> {
+  var steps = List<List<Change>>(), start = 0
+  while start < all.size {
+    var end = min(start + size, all.size)
+    while not safe_counts.has(end) { end += 1 }
+    steps.push(all[start..end])
+    start = end
+  }
+
+  steps
+}
+
 // The origins count up from 1, and each announces one of the sets.
-fn check(root: Root, holdings: Blocks, announced: [Blocks], published: [Roa], seen: [Route]) {
+fn check(
+  root: Root,
+  holdings: Blocks,
+  announced: [Blocks],
+  published: [Roa],
+  seen: [Route],
+  step_size: Int,
+) {
   origins = List.filled_by(announced.size, at => Origin(at + 1))
   held = model.prefixes_at(root, holdings)
   real_published = published.map(roa => real_roa(root, roa))
@@ -82,6 +103,19 @@ fn check(root: Root, holdings: Blocks, announced: [Blocks], published: [Roa], se
 
   expect step.is_empty() and found.steps == steps
 
+  all = steps.flat_map(one => one)
+  safe_counts = List.filled_by(steps.size, n => steps[..=n].sum(one => one.size))
+  sized = roa.changeover_with_step_size(
+    held,
+    origins,
+    origin => lookups[origin - 1],
+    real_published,
+    real_seen,
+    step_size,
+  )
+
+  expect sized == Changeover { ..found, steps: cut_by_size(all, safe_counts, step_size) }
+
   left_alone = now.difference(planned).keys().sorted_by(one => (one.origin, one.name, one.max_size))
   expect found.left_alone == left_alone.map(one => real_roa(root, one))
 
@@ -117,7 +151,7 @@ test "verdicts and changeovers agree with the model" {
     announced = List.filled_by(rng.below(4), _ => any_blocks(edit rng))
     published = List.filled_by(rng.below(8), _ => any_roa(edit rng))
     seen = List.filled_by(20, _ => any_route(edit rng))
-    check(Root.all[round % Root.all.size], holdings, announced, published, seen)
+    check(Root.all[round % Root.all.size], holdings, announced, published, seen, 1 + round % 11)
   }
 }
 
@@ -125,6 +159,8 @@ test "verdicts and changeovers agree with the model" {
 test "every way for two origins to share the top seven blocks agrees with the model" {
   set_time_limit(120s)
   for one in 0..0x80 {
-    for other in 0..0x80 { check(:seam_v6, 1, [u16(one), u16(other)], [], []) }
+    for other in 0..0x80 {
+      check(:seam_v6, 1, [u16(one), u16(other)], [], [], 1 + (one + other) % 5)
+    }
   }
 }
