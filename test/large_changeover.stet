@@ -95,8 +95,37 @@ fn starts_a_nest() -> Bool {
   run("a new nest", mine, [], []) == [0, million + 97, 0, 0]
 }
 
+// A million loose authorizations are replaced, fifty changes at a time.
+fn tightens_by_fifty() -> Bool {
+  mine = routes(at => 1 + at % 50_000, scattered_v4)
+  seen = routes(at => 1 + at % 50_000, at => block(:v4, scattered_v4(at).address, 25))
+  published = mine.map(loose)
+  table = mine.group_by(route => route.origin)
+  start = Clock.monotonic()
+  found = roa.changeover_with_step_size(
+    [block(:v4, u128.zero, 0)],
+    table.keys(),
+    origin => table[origin].map(route => route.prefix),
+    published,
+    seen,
+    50,
+  )
+
+  Console.print("a whole table by fifty: changeover {Clock.monotonic() - start}")
+  found.steps.size == 40_000
+    and found.steps.all(step => step.size == 50)
+    and found.warnings.size == million
+}
+
 fn main() -> u8 {
-  results = [tightens_a_whole_table(), shares_one_block(), moves_inside_a_nest(), starts_a_nest()]
+  results = [
+    tightens_a_whole_table(),
+    tightens_by_fifty(),
+    shares_one_block(),
+    moves_inside_a_nest(),
+    starts_a_nest(),
+  ]
+
   Console.print("{results}")
   if results.all(is_right => is_right) { 0 } else { 1 }
 }
