@@ -4,7 +4,9 @@ import addr
 import ./changes { applied }
 import ./holdings { is_held }
 import ./prefix { Prefix }
-import ./roa { Announcement, Authorization, Changeover, Origin, Plan, Warning, ZeroOrigin }
+import ./roa {
+  Announcement, Authorization, BadStepSize, Changeover, Origin, Plan, Warning, ZeroOrigin,
+}
 import ./steps { joined }
 import ./validator { verdict_under }
 
@@ -113,12 +115,46 @@ pub fn changeover_from_table(
     roa.changeover(holdings, table.keys(), origin => table.get(origin) else [], published, seen)
   prove every route: Announcement { made.plan.lists(route) == is_in(table, route) }
   spec last = applied(published, joined(made.steps))
+  prove every roa in made.plan.authorizations { made.plan.admits(roa.top()) }
+  prove every roa in made.plan.authorizations { table.has(roa.origin) }
   prove every route in seen {
     if not is_in(table, route) and is_dropped(last, route) and not is_dropped(published, route) {
       made.warnings.has(Warning { route, before: verdict_under(published, route), after: :invalid })
     }
   }
 
+  made
+}
+
+// No step size takes a live route offline, or causes a panic.
+pub fn sized_changeover_from_table(
+  holdings: [Prefix],
+  table: Map<Origin, List<Prefix>>,
+  published: [Authorization],
+  seen: [Announcement],
+  step_size: Int,
+) -> Changeover fails ZeroOrigin | BadStepSize {
+  claim fails == (table.has(0) or step_size < 1)
+  claim if succeeds {
+    every n in 0..result.steps.size {
+      now = applied(published, joined(result.steps[..n + 1]))
+      every route: Announcement {
+        if is_in(table, route) and not is_dropped(published, route) { not is_dropped(now, route) }
+      }
+    }
+  }
+
+  claim never panics
+
+  made = roa.changeover_with_step_size(
+    holdings,
+    table.keys(),
+    origin => table.get(origin) else [],
+    published,
+    seen,
+    step_size,
+  )
+  prove every route: Announcement { made.plan.lists(route) == is_in(table, route) }
   made
 }
 
@@ -159,6 +195,43 @@ pub fn changeover_from_partial_table(
   claim if fails NoRoutes(problem) { look_up failed problem }
 
   roa.changeover(holdings, origins, origin => look_up(table, origin), published, seen)
+}
+
+// So are those of a changeover with a step size, except that a size below 1 is refused.
+pub fn sized_changeover_from_partial_table(
+  holdings: [Prefix],
+  origins: [Origin],
+  table: Map<Origin, List<Prefix>>,
+  published: [Authorization],
+  seen: [Announcement],
+  step_size: Int,
+) -> Changeover {
+  claim before look_up(_, origin) { origins.has(origin) and look_up(_, origin) never called }
+  claim if succeeds {
+    every origin in origins { look_up(_, origin) called }
+  }
+
+  claim before look_up(_, origin) {
+    every at in 0..origins.size {
+      if not origins[..=at].has(origin) { look_up(_, origins[at]) called }
+    }
+  }
+
+  claim (fails ZeroOrigin) == origins.has(0)
+  claim (fails BadStepSize) == (step_size < 1 and not origins.has(0))
+  claim before look_up(_, _) { not origins.has(0) and step_size >= 1 }
+  claim fails == (origins.has(0) or step_size < 1 or look_up failed _)
+  claim before look_up(_, _) { look_up never failed }
+  claim if fails NoRoutes(problem) { look_up failed problem }
+
+  roa.changeover_with_step_size(
+    holdings,
+    origins,
+    origin => look_up(table, origin),
+    published,
+    seen,
+    step_size,
+  )
 }
 
 pub data NoRoutes { origin: Origin }

@@ -315,6 +315,38 @@ pub fn changeover_with_step_size<E>(
   seen: [Announcement],
   step_size: Int,
 ) -> Changeover fails ZeroOrigin | BadStepSize | E {
+  claim if succeeds {
+    every route: Announcement {
+      result.plan.admits(route) == (was_listed(route) and is_held(holdings, route.prefix))
+        and result.plan.uncovered.has(route)
+          == (was_listed(route) and not is_held(holdings, route.prefix))
+    }
+  }
+
+  claim if succeeds {
+    result.plan.is_smallest() and every roa in result.plan.authorizations {
+      roa.origin != 0 and is_held(holdings, roa.prefix)
+    }
+  }
+
+  claim if succeeds { result.is_safe(published) }
+  claim if succeeds { result.has_steps_of(step_size, published) }
+  claim if succeeds { result.makes_due_changes(holdings, origins, published) }
+  claim if succeeds { result.ends_at_plan(published) }
+  claim if succeeds { result.warns_exactly(published, seen) }
+  claim if succeeds { result.is_in_order() }
+
+  claim fails == (origins.has(0) or step_size < 1 or look_up_one failed _)
+  claim if origins.has(0) { fails ZeroOrigin }
+  claim if step_size < 1 and not origins.has(0) { fails BadStepSize { size } and size == step_size }
+  claim before look_up_one(origin, _) {
+    not origins.has(0) and step_size >= 1 and is_due(origins, origin)
+  }
+
+  claim if succeeds {
+    every origin in origins { look_up_one(origin) called }
+  }
+
   if origins.has(0) { fail ZeroOrigin {} }
   if step_size < 1 { fail BadStepSize { size: step_size } }
   changeover_for(holdings, origins, look_up_all(origins, announced_by), published, seen, step_size)
@@ -331,11 +363,17 @@ fn changeover_for(
   proved require routes.can_be_admitted(announced)
   claim result.plan == plan_for(holdings, announced)
   claim result.is_safe(published)
-  claim result.has_small_steps(published)
+  claim result.has_steps_of(step_size, published)
   claim result.makes_due_changes(holdings, origins, published)
   claim result.ends_at_plan(published)
   claim result.warns_exactly(published, seen)
   claim result.is_in_order()
+
+  // The changes don't depend on the step size.
+  claim {
+    due = Difference.new(holdings, origins, result.plan.authorizations, published)
+    joined(result.steps) == changes.in_sequence(due.additions, due.withdrawals)
+  }
 
   plan = plan_for(holdings, announced)
   Difference { additions, withdrawals, left_alone } =
@@ -358,7 +396,11 @@ fn changeover_for(
   }
 
   spec all = changes.in_sequence(additions, withdrawals)
-  proof steps_are_safe_and_small(made, holdings, published, additions, withdrawals, exposed)
+  prove steps.have_distinct_tops(additions)
+  prove steps.end_when_spared(made.steps, additions, exposed, step_size)
+  proof steps_are_safe_and_small(
+    made, holdings, published, additions, withdrawals, exposed, step_size,
+  )
   proof sequence_has(additions, withdrawals)
   proof published_after(published, additions, withdrawals, all.size)
   prove all[..all.size] == joined(made.steps)
@@ -397,8 +439,14 @@ pub spec fn Changeover.is_safe(self, published: [Authorization]) -> Bool {
 
 // No step is empty, or could have ended sooner.
 pub spec fn Changeover.has_small_steps(self, published: [Authorization]) -> Bool {
-  every n in 0..@steps.size {
-    @steps[n].size > 0 and every count in 1..@steps[n].size {
+  @has_steps_of(1, published)
+}
+
+// No step is empty, and only the last has fewer changes than `step_size`. A step has more only if
+// it couldn't have ended there, or anywhere else before its end.
+pub spec fn Changeover.has_steps_of(self, step_size: Int, published: [Authorization]) -> Bool {
+  steps.are_full(@steps, step_size) and every n in 0..@steps.size {
+    every count in max(step_size, 1)..@steps[n].size {
       not @plan.is_spared(published, joined(@steps[..n]) + @steps[n][..count])
     }
   }

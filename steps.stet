@@ -26,7 +26,8 @@ pub fn cut(
   // to prove that again, with all that it rests on.
   claim if have_distinct_tops(additions) and spare(additions, exposed) {
     joined(result) == changes.in_sequence(additions, withdrawals)
-      and end_when_spared(result, additions, exposed)
+      and end_when_spared(result, additions, exposed, step_size)
+      and are_full(result, step_size)
   }
 
   all = additions.map(roa => Change.add(roa)) + withdrawals.map(roa => Change.withdraw(roa))
@@ -45,16 +46,27 @@ pub spec fn spare(added: [Authorization], exposed: [Announcement]) -> Bool {
   every route in exposed { verdict_under(added, route) != :invalid }
 }
 
-// Each step ends at the first of its changes after which the additions so far spare the routes.
+// No step is empty, and only the last may have fewer changes than the step size.
+pub spec fn are_full(steps: [List<Change>], step_size: Int) -> Bool {
+  every n in 0..steps.size {
+    steps[n].size > 0 and (steps[n].size >= step_size or n == steps.size - 1)
+  }
+}
+
+// Once it's full, each step ends at the first change after which the additions so far spare the
+// routes.
 pub spec fn end_when_spared(
   steps: [List<Change>],
   additions: [Authorization],
   exposed: [Announcement],
+  step_size: Int,
 ) -> Bool {
   every n in 0..steps.size {
-    steps[n].size > 0 and every count in 1..=steps[n].size {
+    every count in 1..=steps[n].size {
       done = min(joined(steps[..n]).size + count, additions.size)
-      spare(additions[..done], exposed) == (count == steps[n].size)
+      if count >= step_size or count == steps[n].size {
+        spare(additions[..done], exposed) == (count == steps[n].size)
+      }
     }
   }
 }
@@ -65,14 +77,21 @@ pub spec fn joined(steps: [List<Change>]) -> [Change] { steps.flat_map(step => s
 fn split(all: [Change], waits_for: [Int], step_size: Int) -> List<List<Change>> {
   require waits_for.size == all.size
   claim if are_settled(waits_for, all.size) { joined(result) == all }
-  claim end_when_settled(result, waits_for)
+  claim end_when_settled(result, waits_for, step_size)
+  claim are_full(result, step_size)
 
   var steps = List<List<Change>>(), start = 0, due = 0
   for at, awaited in waits_for {
     invariant 0 <= start <= at and joined(steps) == all[..start]
     invariant every done in 0..at { waits_for[done] <= due }
     invariant due == 0 or any done in 0..at { waits_for[done] == due }
-    invariant every count in start + 1..=at { not are_settled(waits_for, count) }
+    invariant every count in start + 1..=at {
+      if count - start >= step_size or count == all.size { not are_settled(waits_for, count) }
+    }
+
+    invariant are_full(steps, step_size)
+    invariant at == all.size or every step in steps { step.size >= step_size }
+    invariant end_when_settled(steps, waits_for, step_size)
 
     due = max(due, awaited)
 

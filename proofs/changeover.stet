@@ -161,16 +161,20 @@ proof fn steps_are_safe_and_small(
   additions: [Authorization],
   withdrawals: [Authorization],
   exposed: [Announcement],
+  step_size: Int,
 ) {
   require is_setting(made.plan, held, published, additions, withdrawals, exposed)
   require joined(made.steps) == changes.in_sequence(additions, withdrawals)
-  require steps.end_when_spared(made.steps, additions, exposed)
-  claim made.is_safe(published) and made.has_small_steps(published)
+  require steps.end_when_spared(made.steps, additions, exposed, step_size)
+  require steps.are_full(made.steps, step_size)
+  claim made.is_safe(published) and made.has_steps_of(step_size, published)
 
   prove every n in 0..made.steps.size {
     every count in 1..=made.steps[n].size {
-      made.plan.is_spared(published, joined(made.steps[..n]) + made.steps[n][..count])
-        == (count == made.steps[n].size)
+      if count >= step_size or count == made.steps[n].size {
+        made.plan.is_spared(published, joined(made.steps[..n]) + made.steps[n][..count])
+          == (count == made.steps[n].size)
+      }
     }
   } by {
     start_of_joined(made.steps, n, count)
@@ -206,4 +210,22 @@ pub proof fn seen_routes_only_warn(
   spec watched = changeover_for(holdings, origins, announced, published, seen, step_size)
   spec blind = changeover_for(holdings, origins, announced, published, [], step_size)
   claim watched.plan == blind.plan and watched.steps == blind.steps
+}
+
+// Once the lookups are done, the step size only decides where the steps end. `changeover` gives 1.
+pub proof fn step_size_only_groups(
+  holdings: [Prefix],
+  origins: [Origin],
+  announced: Set<Announcement>,
+  published: [Authorization],
+  seen: [Announcement],
+  step_size: Int,
+) {
+  require routes.can_be_admitted(announced)
+
+  spec sized = changeover_for(holdings, origins, announced, published, seen, step_size)
+  spec plain = changeover_for(holdings, origins, announced, published, seen, 1)
+  claim joined(sized.steps) == joined(plain.steps)
+  claim sized.plan == plain.plan
+  claim sized.left_alone == plain.left_alone and sized.warnings == plain.warnings
 }

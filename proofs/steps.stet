@@ -9,10 +9,12 @@ spec fn are_settled(waits_for: [Int], count: Int) -> Bool {
   }
 }
 
-spec fn end_when_settled(steps: [List<Change>], waits_for: [Int]) -> Bool {
+spec fn end_when_settled(steps: [List<Change>], waits_for: [Int], step_size: Int) -> Bool {
   every n in 0..steps.size {
-    steps[n].size > 0 and every count in 1..=steps[n].size {
-      are_settled(waits_for, joined(steps[..n]).size + count) == (count == steps[n].size)
+    every count in 1..=steps[n].size {
+      if count >= step_size or count == steps[n].size {
+        are_settled(waits_for, joined(steps[..n]).size + count) == (count == steps[n].size)
+      }
     }
   }
 }
