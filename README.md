@@ -123,8 +123,9 @@ lists. A seen route may be a hijack, so it never changes the plan or the steps. 
 a customer, you only get a warning.
 
 Submit each step's changes together. A step ends as soon as none of your announcements has a worse
-verdict than it had before the first. Additions come before withdrawals. Within each, IPv4 comes
-before IPv6, and then they go by last address, longest prefix, origin and maximum length.
+verdict than it had before the first, so most have one change unless you give a step size, as below.
+Additions come before withdrawals. Within each, IPv4 comes before IPv6, and then they go by last
+address, longest prefix, origin and maximum length.
 
 An authorization that isn't in the plan is withdrawn if you listed its origin and hold all of its
 prefix. So to retire an origin, list it with no routes. The others are left alone, and may be loose.
@@ -134,6 +135,7 @@ prefix. So to retire an origin, list it with no routes. The others are left alon
 | `Authorization.parse(text)` | Reads `AS64500 10.0.0.0/23-24`, AS0 too. Without the `-24`, the maximum is the prefix's own length. It fails with `BadAuthorization` for anything else. |
 | `verdicts(authorizations, routes)` | Each route's `Verdict`, in the order given. From best to worst, it's `:valid` if an authorization admits it, `:not_found` if no authorization's prefix covers it, and otherwise `:invalid`. |
 | `changeover(holdings, origins, announced_by, published, seen)` | Returns a `Changeover`. Its lookups and failures are those of `minimize`. Both lists may be in any order, and repeats count once. |
+| `changeover_with_step_size(holdings, origins, announced_by, published, seen, step_size)` | The same, with `step_size` changes in a step, or more where that's needed to keep it safe. It can also fail with `BadStepSize`. |
 | `found.plan` | The plan that `minimize` returns. |
 | `found.steps` | Each is a list of `Change`s, which are `:add(authorization)` or `:withdraw(authorization)`. |
 | `found.left_alone` | What's published, and is neither in the plan nor withdrawn. It's sorted as the plan is, and then by maximum length. |
@@ -142,6 +144,50 @@ prefix. So to retire an origin, list it with no routes. The others are left alon
 For a million routes against a million authorizations, `verdicts` takes 1 to 2 seconds. With a
 million announcements too, `changeover` takes about 6 seconds, or 13 if every route is inside a
 hundred nested authorizations, and under 1 GB.
+
+### Choosing how many changes go in a step
+To wait for validators less often, call `changeover_with_step_size`. Each step has that many
+changes, and the last has what's left. The changes and their order, the plan, what's left alone and
+the warnings are the same as with no size, and it takes about as long.
+
+```stet
+import net/roa { Origin, Prefix }
+
+fn announced_by(origin: Origin) -> List<Prefix> {
+  routes = match origin {
+    64500 => "10.1.0.0/16 10.2.0.0/16 10.3.0.0/16 10.4.0.0/16 10.5.0.0/16"
+    else => "10.4.0.0/16"
+  }
+
+  routes.words().map(Prefix.parse)
+}
+
+fn main() {
+  holdings = [Prefix.parse("10.0.0.0/8")]
+  origins: List<Origin> = [64500, 64501]
+  found = roa.changeover_with_step_size(holdings, origins, announced_by, [], [], step_size: 2)
+  for at, step in found.steps {
+    for change in step { Console.print("step {at + 1}: {change}") }
+  }
+}
+```
+
+```text
+step 1: add AS64500 10.1.0.0/16-16
+step 1: add AS64500 10.2.0.0/16-16
+step 2: add AS64500 10.3.0.0/16-16
+step 2: add AS64500 10.4.0.0/16-16
+step 2: add AS64501 10.4.0.0/16-16
+step 3: add AS64500 10.5.0.0/16-16
+```
+
+**A step has more changes than the size if ending it there would leave one of your announcements
+worse off.** It then ends as soon as none is, and the next counts from there. Here, ending step 2
+after two changes would make 64501's route invalid until step 3. So don't split such a step.
+
+Any size from 1 up is allowed, and 1 gives the steps that `changeover` does. A size below 1 fails
+with a `BadStepSize` that holds the `size`, before any lookup. If 0 is among the origins too, the
+failure is `ZeroOrigin`.
 
 ## What's proved
 Of `minimize`, for any holdings, and whatever the lookup answers, even if it reads a file that's
@@ -168,7 +214,17 @@ Of `changeover`, in the same way, and for any published authorizations and seen 
 - The changes, what's left alone and the warnings are in the orders given above, with no repeats.
 - Given the lookup's answers, the plan and the steps are the same as if no route were seen.
 
-Of both, for a lookup that reads any Map, and fails for an origin that isn't in it:
+Of `changeover_with_step_size`, for any size:
+- All that's said of `changeover` holds of it, except that a step could often end sooner.
+- Only the last step has fewer changes than the size. A step has more only if ending it at the size,
+  or anywhere else between there and its end, would leave one of your announcements worse off.
+- Given the lookup's answers, the changes and their order, the plan, what's left alone and the
+  warnings are the same as with no size.
+- If the size is below 1 and 0 isn't among the origins, it fails with a `BadStepSize` that holds the
+  size, and looks up nothing.
+
+Of all three, with a size of 1 or more, for a lookup that reads any Map, and fails for an origin
+that isn't in it:
 - It fails with `ZeroOrigin` just when 0 is among the origins, and then looks up nothing.
 - Otherwise each of your origins is looked up once, in the order given, and no other is.
 - With no origin 0, it fails just when a lookup does, with the same failure, and looks up nothing
@@ -194,8 +250,8 @@ For any prefix and any authorization:
 - Converting from or to an `addr.Net` keeps the family, the address and the length.
 
 The package's own loops end, and its indexes and arithmetic can't panic. Nor can `Prefix.parse`,
-`Authorization.parse`, `prefix.net()`, or `minimize` or `changeover` with a lookup that reads a Map.
-The laws that join several functions are in [proved.stet](proved.stet).
+`Authorization.parse`, `prefix.net()`, or `minimize` or a changeover with a lookup that reads a Map,
+whatever the step size. The laws that join several functions are in [proved.stet](proved.stet).
 
 ## Where the proofs stop
 - They can't know whether your lookup tells the truth, or whether you've listed every origin,
@@ -203,8 +259,8 @@ The laws that join several functions are in [proved.stet](proved.stet).
 - They take a step's changes to happen at once, and say nothing of a validator that has only some.
 - They see the lookup through a one-line helper, `look_up_one`. That it passes the origin in and the
   answer out unchanged is proved for a lookup that depends only on the origin, and is only tested
-  with one that uses a port. The claims of `minimize` and `changeover` on how often it's called only
-  count the helper's calls, and suppose that the lookup doesn't itself call either.
+  with one that uses a port. The claims of `minimize` and the changeovers on how often it's called
+  only count the helper's calls, and suppose that the lookup doesn't itself call one of them.
 - They rely on std's claims, and take the way that an address is written from std's `addr`.
 - They say nothing of time or memory.
 
@@ -219,7 +275,7 @@ The laws that join several functions are in [proved.stet](proved.stet).
 - That a changeover's plan is the very one that `minimize` returns. Both are proved to keep the same
   rules.
 - The examples at the end of a `BadPrefix`'s or a `BadAuthorization`'s message, and the words of a
-  `ZeroOrigin`'s and of a verdict.
+  `ZeroOrigin`'s, of a `BadStepSize`'s and of a verdict.
 - That `stet add` accepts the package, and `stet prove` a program that uses it.
 - That the examples above print what's shown, and that a lookup doesn't compile if it writes a file,
   uses the network or runs a program.
@@ -227,5 +283,5 @@ The laws that join several functions are in [proved.stet](proved.stet).
   routes and authorizations. Their time and memory were measured by hand.
 
 The tests also compare `minimize` with a search through all the sets of authorizations, for every
-subset of a tree of 15 blocks. In the same tree, they compare verdicts and changeovers with a model
-that works out every verdict again after each change.
+subset of a tree of 15 blocks. In the same tree, they compare verdicts and changeovers, with and
+without a step size, with a model that works out every verdict again after each change.

@@ -20,7 +20,8 @@ fn main() {
   blocks = [published[0].prefix]
   plan = roa.minimize(blocks, [1], _ => blocks)
   found = roa.changeover(blocks, [1], _ => blocks, published, plan.uncovered)
-  Console.print("{found.steps} {roa.verdicts(published, plan.uncovered)}")
+  sized = roa.changeover_with_step_size(blocks, [1], _ => blocks, published, plan.uncovered, 2)
+  Console.print("{found.steps} {sized.steps} {roa.verdicts(published, plan.uncovered)}")
 }
 END
 stet prove
