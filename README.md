@@ -218,8 +218,8 @@ Of `changeover_with_step_size`, for any size:
 - All that's said of `changeover` holds of it, except that a step could often end sooner.
 - Only the last step has fewer changes than the size. A step has more only if ending it at the size,
   or anywhere else between there and its end, would leave one of your announcements worse off.
-- Given the lookup's answers, the changes and their order, the plan, what's left alone and the
-  warnings are the same as with no size.
+- In the code that it shares with `changeover`, which is all that comes after the lookups, the size
+  never changes the plan, what's left alone, the warnings, or the changes and their order.
 - If the size is below 1 and 0 isn't among the origins, it fails with a `BadStepSize` that holds the
   size, and looks up nothing.
 
@@ -274,6 +274,8 @@ whatever the step size. The laws that join several functions are in [proved.stet
 - That a lookup that uses a port is called in the same way as one that reads a Map.
 - That a changeover's plan is the very one that `minimize` returns. Both are proved to keep the same
   rules.
+- That `changeover` and `changeover_with_step_size` give their shared code the same announcements in
+  the same order, and so return the very same plan.
 - The examples at the end of a `BadPrefix`'s or a `BadAuthorization`'s message, and the words of a
   `ZeroOrigin`'s, of a `BadStepSize`'s and of a verdict.
 - That `stet add` accepts the package, and `stet prove` a program that uses it.
