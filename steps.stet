@@ -83,15 +83,15 @@ fn split(all: [Change], waits_for: [Int], step_size: Int) -> List<List<Change>> 
   var steps = List<List<Change>>(), start = 0, due = 0
   for at, awaited in waits_for {
     invariant 0 <= start <= at and joined(steps) == all[..start]
+
+    // `due` is the greatest of the waits so far.
     invariant every done in 0..at { waits_for[done] <= due }
     invariant due == 0 or any done in 0..at { waits_for[done] == due }
     invariant every count in start + 1..=at {
       if count - start >= step_size or count == all.size { not are_settled(waits_for, count) }
     }
 
-    invariant are_full(steps, step_size)
     invariant at == all.size or every step in steps { step.size >= step_size }
-    invariant end_when_settled(steps, waits_for, step_size)
 
     due = max(due, awaited)
 

@@ -177,7 +177,6 @@ proof fn steps_are_safe_and_small(
       }
     }
   } by {
-    start_of_joined(made.steps, n, count)
     spared_just_when(
       made.plan,
       held,
