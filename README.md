@@ -190,8 +190,7 @@ with a `BadStepSize` that holds the `size`, before any lookup. If 0 is among the
 failure is `ZeroOrigin`.
 
 ## What's proved
-Of `minimize`, for any holdings, and whatever the lookup answers, even if it reads a file that's
-changing:
+Of `minimize`, for any holdings and whatever the lookup answers:
 - If 0 is among the origins, `minimize` fails with `ZeroOrigin`. No plan that it returns has an
   authorization for AS0.
 - Every announcement inside the holdings is covered by an authorization for its origin.
@@ -202,8 +201,8 @@ changing:
   one without losing an announcement, or admitting a block that's unannounced or not held.
 - Both lists are sorted, and neither has the same origin and prefix twice.
 
-Of `changeover`, in the same way, and for any published authorizations and seen routes:
-- All of the above holds of it and its plan.
+Of `changeover`, for any published authorizations and seen routes too:
+- Its plan keeps all the rules above, and it refuses origin 0 in the same way.
 - After every step, none of your announcements has a worse verdict than it had before the first. No
   step is empty, or could have ended sooner.
 - It adds just what's in the plan and isn't published. It withdraws just what's published and isn't
@@ -212,23 +211,23 @@ Of `changeover`, in the same way, and for any published authorizations and seen 
 - There's a warning, with both verdicts, for every seen route that isn't yours and ends with another
   verdict, and for no other.
 - The changes, what's left alone and the warnings are in the orders given above, with no repeats.
-- Given the lookup's answers, the plan and the steps are the same as if no route were seen.
+- A seen route never changes the plan or the steps. This is proved from the point where the lookups
+  are done.
 
 Of `changeover_with_step_size`, for any size:
-- All that's said of `changeover` holds of it, except that a step could often end sooner.
-- Only the last step has fewer changes than the size. A step has more only if ending it at the size,
-  or anywhere else between there and its end, would leave one of your announcements worse off.
-- In the code that it shares with `changeover`, which is all that comes after the lookups, the size
-  never changes the plan, what's left alone, the warnings, or the changes and their order.
+- It keeps all of `changeover`'s rules, except that steps needn't be as small as possible.
+- Only the last step can have fewer changes than the size. Once a step has that many, it ends as
+  soon as none of your announcements is worse off. That can be far past the size.
+- The size never changes the plan, what's left alone, the warnings, or the changes and their order.
+  This too is proved from the point where the lookups are done.
 - If the size is below 1 and 0 isn't among the origins, it fails with a `BadStepSize` that holds the
   size, and looks up nothing.
 
-Of all three, with a size of 1 or more, for a lookup that reads any Map, and fails for an origin
-that isn't in it:
-- It fails with `ZeroOrigin` just when 0 is among the origins, and then looks up nothing.
+Of all three, if your lookup reads a Map and fails for an origin that isn't in it, and any step size
+is at least 1:
+- The call fails with `ZeroOrigin` just when 0 is among the origins, and then looks up nothing.
 - Otherwise each of your origins is looked up once, in the order given, and no other is.
-- With no origin 0, it fails just when a lookup does, with the same failure, and looks up nothing
-  after that.
+- If a lookup fails, the call stops there with the same failure. Nothing else makes it fail.
 
 For any prefix and any authorization:
 - One prefix covers another just when it's of the same family, is no longer, and its leading bits
@@ -256,11 +255,13 @@ whatever the step size. The laws that join several functions are in [proved.stet
 ## Where the proofs stop
 - They can't know whether your lookup tells the truth, or whether you've listed every origin,
   every published authorization and every route that matters.
+- The plan admits nothing unannounced, but an authorization that's left alone still can.
+- The steps protect only your announcements, and a warning compares only the start with the end. A
+  seen route that goes from valid to not found may be invalid between two steps.
 - They take a step's changes to happen at once, and say nothing of a validator that has only some.
-- They see the lookup through a one-line helper, `look_up_one`. That it passes the origin in and the
-  answer out unchanged is proved for a lookup that depends only on the origin, and is only tested
-  with one that uses a port. The claims of `minimize` and the changeovers on how often it's called
-  only count the helper's calls, and suppose that the lookup doesn't itself call one of them.
+- If your lookup reads a file, or anything else outside the program, it's only tested that it's
+  called once with each origin, and that its answers and failures arrive unchanged.
+- They suppose that your lookup doesn't itself call `minimize` or a changeover.
 - They rely on std's claims, and take the way that an address is written from std's `addr`.
 - They say nothing of time or memory.
 
@@ -271,11 +272,8 @@ whatever the step size. The laws that join several functions are in [proved.stet
   prefix's length and the family's width.
 
 ## What's only tested
-- That a lookup that uses a port is called in the same way as one that reads a Map.
-- That a changeover's plan is the very one that `minimize` returns. Both are proved to keep the same
-  rules.
-- That `changeover` and `changeover_with_step_size` give their shared code the same announcements in
-  the same order, and so return the very same plan.
+- That `minimize`, `changeover` and `changeover_with_step_size` return the very same plan. Each is
+  proved to return a smallest one, but there can be several.
 - The examples at the end of a `BadPrefix`'s or a `BadAuthorization`'s message, and the words of a
   `ZeroOrigin`'s, of a `BadStepSize`'s and of a verdict.
 - That `stet add` accepts the package, and `stet prove` a program that uses it.
