@@ -164,22 +164,35 @@ test "size 1 gives the steps that no size does" {
   expect steps(changeover([64500], five_blocks)) == five_additions
 }
 
-test "the size changes the steps, and not the warnings" {
-  announced = "AS64500 10.0.0.0/16, AS64500 10.0.1.0/24"
-  by_two = with_size(2, [64500], announced, "AS64500 10.0.0.0/16-24", "AS64500 10.0.2.0/24")
-  by_three = with_size(3, [64500], announced, "AS64500 10.0.0.0/16-24", "AS64500 10.0.2.0/24")
-  additions = "add AS64500 10.0.1.0/24-24, add AS64500 10.0.0.0/16-16"
-  expect steps(by_two) == [additions, "withdraw AS64500 10.0.0.0/16-24"]
-  expect steps(by_three) == ["{additions}, withdraw AS64500 10.0.0.0/16-24"]
-  expect warnings(each(by_two, by_three)) == ["AS64500 10.0.2.0/24: valid to invalid"]
+const loose_sixteen = "AS64500 10.0.0.0/16-24"
+const two_blocks = "AS64500 10.0.0.0/16, AS64500 10.0.1.0/24"
+
+test "a withdrawal never shares a step with its replacement" {
+  found =
+    with_size(each(2, 3, 1_000_000), [64500], two_blocks, loose_sixteen, "AS64500 10.0.2.0/24")
+  expect steps(found)
+    == ["add AS64500 10.0.1.0/24-24, add AS64500 10.0.0.0/16-16", "withdraw AS64500 10.0.0.0/16-24"]
+  expect warnings(found) == ["AS64500 10.0.2.0/24: valid to invalid"]
 }
 
-test "a step may have both additions and withdrawals" {
+test "the withdrawals start a new step, and count from there" {
+  announced = "AS64500 10.1.0.0/16, AS64500 10.2.0.0/16, AS64500 10.3.0.0/16"
+  published = "AS64502 10.6.0.0/16, AS64502 10.7.0.0/16, AS64502 10.8.0.0/16"
+  found = with_size(2, [64500, 64502], announced, published)
+  expect steps(found) == [
+    "add AS64500 10.1.0.0/16-16, add AS64500 10.2.0.0/16-16",
+    "add AS64500 10.3.0.0/16-16",
+    "withdraw AS64502 10.6.0.0/16-16, withdraw AS64502 10.7.0.0/16-16",
+    "withdraw AS64502 10.8.0.0/16-16",
+  ]
+}
+
+test "a lone addition has a step to itself, and what's left alone is in none" {
   published = "AS64502 10.7.0.0/16-16, AS64502 10.6.0.0/16-16, AS64510 10.5.0.0/16-24"
   found = with_size(2, [64500, 64502], "AS64500 10.9.0.0/16", published)
   expect steps(found) == [
-    "add AS64500 10.9.0.0/16-16, withdraw AS64502 10.6.0.0/16-16",
-    "withdraw AS64502 10.7.0.0/16-16",
+    "add AS64500 10.9.0.0/16-16",
+    "withdraw AS64502 10.6.0.0/16-16, withdraw AS64502 10.7.0.0/16-16",
   ]
 
   expect left_alone(found) == ["AS64510 10.5.0.0/16-24"]
