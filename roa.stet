@@ -285,6 +285,7 @@ pub fn changeover<E>(
     result.is_safe(published) and result.has_small_steps(published)
   }
 
+  claim if succeeds { result.is_safe_midway(published) }
   claim if succeeds { result.makes_due_changes(holdings, origins, published) }
   claim if succeeds { result.ends_at_plan(published) }
   claim if succeeds { result.warns_exactly(published, seen) }
@@ -330,6 +331,7 @@ pub fn changeover_with_step_size<E>(
   }
 
   claim if succeeds { result.is_safe(published) }
+  claim if succeeds { result.is_safe_midway(published) }
   claim if succeeds { result.has_steps_of(step_size, published) }
   claim if succeeds { result.makes_due_changes(holdings, origins, published) }
   claim if succeeds { result.ends_at_plan(published) }
@@ -363,6 +365,7 @@ fn changeover_for(
   proved require routes.can_be_admitted(announced)
   claim result.plan == plan_for(holdings, announced)
   claim result.is_safe(published)
+  claim result.is_safe_midway(published)
   claim result.has_steps_of(step_size, published)
   claim result.makes_due_changes(holdings, origins, published)
   claim result.ends_at_plan(published)
@@ -435,6 +438,26 @@ pub spec fn Plan.is_spared(self, published: [Authorization], done: [Change]) -> 
 
 pub spec fn Changeover.is_safe(self, published: [Authorization]) -> Bool {
   every n in 0..@steps.size { @plan.is_spared(published, joined(@steps[..n + 1])) }
+}
+
+// An announcement that's valid at the start stays valid for a validator that has the earlier steps,
+// and any of the next one's changes, in any order.
+pub spec fn Changeover.is_safe_midway(self, published: [Authorization]) -> Bool {
+  every n in 0..@steps.size {
+    every arrived: List<Change> {
+      if (every change in arrived { @steps[n].has(change) }) {
+        @plan.stays_valid(published, joined(@steps[..n]) + arrived)
+      }
+    }
+  }
+}
+
+pub spec fn Plan.stays_valid(self, published: [Authorization], done: [Change]) -> Bool {
+  every route: Announcement {
+    if @lists(route) and verdict_under(published, route) == :valid {
+      verdict_under(applied(published, done), route) == :valid
+    }
+  }
 }
 
 // No step is empty, or could have ended sooner.
