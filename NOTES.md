@@ -1,13 +1,5 @@
 # Notes
 
-## Open question
-**May a step have more changes than the step size?** The ticket for step sizes says that each step
-but the last has just that many, but such a cut can break rule 10. Say that nothing is published,
-and 64500 and 64501 both announce 10.1.0.0/16. With size 1, the first step would add only 64500's
-authorization, and 64501's route would be invalid until the second. The ticket doesn't name rule 10,
-so the rule is kept: such a step goes on until it may end, and the next counts from there. If the
-size is a hard limit, the changeover would have to end that step early, and fail where it can't.
-
 ## Rules that must always hold
 1. Everything that I announce inside my holdings is covered by an authorization for its origin.
    Holdings that fill a block between them hold it.
@@ -32,6 +24,8 @@ size is a hard limit, the changeover would have to end that step early, and fail
 14. Whatever the step size, the steps have the same changes in the same order as with none, and each
     comes once.
 15. The step size never changes the plan, what's left alone or the warnings.
+16. An announcement of mine that's valid at the start stays valid, whichever of a step's changes a
+    validator has yet to see.
 
 ## Other rules
 - Authorizations may overlap where that makes the set smaller, as `10.0.0.0/22-23` and
@@ -54,9 +48,10 @@ size is a hard limit, the changeover would have to end that step early, and fail
   maximum length all agree, and repeats count once.
 - Additions come before withdrawals. Within each, IPv4 comes before IPv6, and then they go by last
   address, longest prefix, origin and maximum length.
-- A step ends as soon as it has as many changes as the step size and rule 10 allows. The last has
-  what's left. A step may have both additions and withdrawals, and is never empty. Giving no size is
-  the same as giving 1, and there's no greatest size.
+- A step ends as soon as it has as many changes as the step size and rule 10 allows. Safety comes
+  before the size, so it runs on however far that takes. No step is empty, or has both additions and
+  withdrawals. The last step of additions has what's left of them, and the withdrawals start a new
+  step and count from there. Giving no size is the same as giving 1, and there's no greatest size.
 - A step size below 1 is a failure that holds the size. It comes after the failure for origin 0, and
   before any lookup.
 - What's left alone is sorted as the plan is, and then by maximum length. Warnings are sorted as

@@ -122,10 +122,11 @@ step 3: withdraw AS64500 10.0.0.0/16-24
 lists. A seen route may be a hijack, so it never changes the plan or the steps. If the plan cuts off
 a customer, you only get a warning.
 
-Submit each step's changes together. A step ends as soon as none of your announcements has a worse
-verdict than it had before the first, so most have one change unless you give a step size, as below.
-Additions come before withdrawals. Within each, IPv4 comes before IPv6, and then they go by last
-address, longest prefix, origin and maximum length.
+Submit each step's changes together, and wait for validators to have them before the next. A step
+ends as soon as none of your announcements has a worse verdict than it had before the first, so most
+have one change unless you give a step size, as below. Additions come before withdrawals, and no step
+has both. Within each, IPv4 comes before IPv6, and then they go by last address, longest prefix,
+origin and maximum length.
 
 An authorization that isn't in the plan is withdrawn if you listed its origin and hold all of its
 prefix. So to retire an origin, list it with no routes. The others are left alone, and may be loose.
@@ -147,8 +148,9 @@ hundred nested authorizations, and under 1 GB.
 
 ### Choosing how many changes go in a step
 To wait for validators less often, call `changeover_with_step_size`. Each step has that many
-changes, and the last has what's left. The changes and their order, the plan, what's left alone and
-the warnings are the same as with no size, and it takes about as long.
+changes. The last step of additions has what's left of them, and the withdrawals start a new step and
+count from there. The changes and their order, the plan, what's left alone and the warnings are the
+same as with no size, and it takes about as long.
 
 ```stet
 import net/roa { Origin, Prefix }
@@ -204,7 +206,9 @@ Of `minimize`, for any holdings and whatever the lookup answers:
 Of `changeover`, for any published authorizations and seen routes too:
 - Its plan keeps all the rules above, and it refuses origin 0 in the same way.
 - After every step, none of your announcements has a worse verdict than it had before the first. No
-  step is empty, or could have ended sooner.
+  step is empty, could have ended sooner, or has both additions and withdrawals.
+- An announcement of yours that's valid at the start stays valid for a validator that has the earlier
+  steps, whichever of the next one's changes it has, and in whatever order they came.
 - It adds just what's in the plan and isn't published. It withdraws just what's published and isn't
   in the plan, has an origin that you listed, and is wholly held. `left_alone` has the rest.
 - Making the changes one after another ends with just the plan and what's left alone published.
@@ -216,8 +220,9 @@ Of `changeover`, for any published authorizations and seen routes too:
 
 Of `changeover_with_step_size`, for any size:
 - It keeps all of `changeover`'s rules, except that steps needn't be as small as possible.
-- Only the last step can have fewer changes than the size. Once a step has that many, it ends as
-  soon as none of your announcements is worse off. That can be far past the size.
+- Only the last step of additions and the last of withdrawals can have fewer changes than the size.
+  Once a step has that many, it ends as soon as none of your announcements is worse off. That can be
+  far past the size.
 - The size never changes the plan, what's left alone, the warnings, or the changes and their order.
   This too is proved from the point where the lookups are done.
 - If the size is below 1 and 0 isn't among the origins, it fails with a `BadStepSize` that holds the
@@ -258,7 +263,9 @@ whatever the step size. The laws that join several functions are in [proved.stet
 - The plan admits nothing unannounced, but an authorization that's left alone still can.
 - The steps protect only your announcements, and a warning compares only the start with the end. A
   seen route that goes from valid to not found may be invalid between two steps.
-- They take a step's changes to happen at once, and say nothing of a validator that has only some.
+- For a validator that has only some of a step's changes, they protect just the announcements that
+  start as valid. One that starts as not found may be invalid there until the rest arrive. They say
+  nothing of a validator that gets a later step's changes before an earlier one's.
 - If your lookup reads a file, or anything else outside the program, it's only tested that it's
   called once with each origin, and that its answers and failures arrive unchanged.
 - They suppose that your lookup doesn't itself call `minimize` or a changeover.

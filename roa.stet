@@ -244,7 +244,9 @@ pub fn verdicts(authorizations: [Authorization], seen: [Announcement]) -> List<V
 pub data Changeover {
   plan: Plan,
   // Submit each step's changes together, in this order. After every step, none of your
-  // announcements has a worse verdict than it had before the first.
+  // announcements has a worse verdict than it had before the first. No step has both additions and
+  // withdrawals, so one that starts as valid is also valid while a validator has only part of a
+  // step.
   steps: List<List<Change>>,
   // What's published, and is neither in the plan nor withdrawn. It's sorted as the plan is, and
   // then by maximum length.
@@ -302,9 +304,10 @@ pub fn changeover<E>(
   changeover_for(holdings, origins, look_up_all(origins, announced_by), published, seen, 1)
 }
 
-// Does what `changeover` does, but each step has `step_size` changes, and the last has what's left.
-// A step has more only if ending it there would leave one of your announcements worse off, and then
-// it ends as soon as none is. If the size is below 1, this fails before any lookup.
+// Does what `changeover` does, but each step has `step_size` changes. The last step of additions
+// has what's left of them, and so does the last of withdrawals. A step has more only if ending it
+// there would leave one of your announcements worse off, and then it ends as soon as none is. If
+// the size is below 1, this fails before any lookup.
 //
 // This isn't an optional parameter of `changeover`, since callers that give no size would then have
 // to handle `BadStepSize` too.
@@ -404,6 +407,7 @@ fn changeover_for(
   proof steps_are_safe_and_small(
     made, holdings, published, additions, withdrawals, exposed, step_size,
   )
+  proof steps_are_safe_midway(made, holdings, published, additions, withdrawals, exposed)
   proof sequence_has(additions, withdrawals)
   proof published_after(published, additions, withdrawals, all.size)
   prove all[..all.size] == joined(made.steps)
@@ -465,10 +469,11 @@ pub spec fn Changeover.has_small_steps(self, published: [Authorization]) -> Bool
   @has_steps_of(1, published)
 }
 
-// No step is empty, and only the last has fewer changes than `step_size`. A step has more only if
-// it couldn't have ended there, or anywhere else before its end.
+// No step is empty or has both kinds of change, and only the last of each kind has fewer than
+// `step_size`. A step has more only if it couldn't have ended there, or anywhere else before its
+// end.
 pub spec fn Changeover.has_steps_of(self, step_size: Int, published: [Authorization]) -> Bool {
-  steps.are_full(@steps, step_size) and every n in 0..@steps.size {
+  steps.are_unmixed(@steps) and steps.are_full(@steps, step_size) and every n in 0..@steps.size {
     every count in max(step_size, 1)..@steps[n].size {
       not @plan.is_spared(published, joined(@steps[..n]) + @steps[n][..count])
     }

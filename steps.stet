@@ -1,10 +1,11 @@
 // Cuts a changeover's changes into steps that leave no announcement worse off. Each is as near to
-// the step size as that allows, and only the last may be smaller.
+// the step size as that allows, and only the last of each kind may be smaller.
 //
 // Adding an authorization can only harm a route that was not found. That route is invalid from the
 // first addition that covers it until the first that admits it, so no step may end in between.
 // Once the additions are done the whole plan is published, so a step may end after any
-// withdrawal.
+// withdrawal. But a validator may get a step's changes in any order, so the withdrawals start a new
+// step, or one could arrive before its replacement.
 
 part proofs/steps
 
@@ -28,17 +29,27 @@ pub fn cut(
     joined(result) == changes.in_sequence(additions, withdrawals)
       and end_when_spared(result, additions, exposed, step_size)
       and are_full(result, step_size)
+      and are_unmixed(result)
   }
 
-  all = additions.map(roa => Change.add(roa)) + withdrawals.map(roa => Change.withdraw(roa))
-  waits_for = find_waits(additions, exposed) + List.filled(withdrawals.size, 0)
-  prove every count: Int {
-    if have_distinct_tops(additions) and spare(additions, exposed) and count >= 1 {
-      are_settled(waits_for, count) == spare(additions[..min(count, additions.size)], exposed)
+  waits_for = find_waits(additions, exposed)
+  adding = split(additions.map(roa => Change.add(roa)), waits_for, step_size)
+  no_waits = List.filled(withdrawals.size, 0)
+  withdrawing = split(withdrawals.map(roa => Change.withdraw(roa)), no_waits, step_size)
+  prove if have_distinct_tops(additions) and spare(additions, exposed) {
+    end_when_spared(adding + withdrawing, additions, exposed, step_size)
+  } by {
+    prove are_settled(waits_for, additions.size)
+    prove joined(adding).size == additions.size
+    prove end_when_spared(adding, additions, exposed, step_size)
+    prove every step in withdrawing { step.size <= max(step_size, 1) } by {
+      none_runs_on(withdrawing, no_waits, step_size)
     }
+
+    withdrawals_end_when_spared(adding, withdrawing, additions, exposed, step_size)
   }
 
-  split(all, waits_for, step_size)
+  adding + withdrawing
 }
 
 // These additions make none of the routes invalid.
@@ -46,11 +57,28 @@ pub spec fn spare(added: [Authorization], exposed: [Announcement]) -> Bool {
   every route in exposed { verdict_under(added, route) != :invalid }
 }
 
-// No step is empty, and only the last may have fewer changes than the step size.
+// No step is empty, and only the last of the additions and the last of the withdrawals may have
+// fewer changes than the step size.
 pub spec fn are_full(steps: [List<Change>], step_size: Int) -> Bool {
   every n in 0..steps.size {
-    steps[n].size > 0 and (steps[n].size >= step_size or n == steps.size - 1)
+    steps[n].size > 0
+      and (steps[n].size >= step_size
+        or n == steps.size - 1
+        or (only_adds(steps[n]) and only_withdraws(steps[n + 1])))
   }
+}
+
+// No step has both additions and withdrawals.
+pub spec fn are_unmixed(steps: [List<Change>]) -> Bool {
+  every step in steps { only_adds(step) or only_withdraws(step) }
+}
+
+pub spec fn only_adds(step: [Change]) -> Bool {
+  every change in step { change is :add(_) }
+}
+
+pub spec fn only_withdraws(step: [Change]) -> Bool {
+  every change in step { change is :withdraw(_) }
 }
 
 // Once it's full, each step ends at the first change after which the additions so far spare the
@@ -79,6 +107,9 @@ fn split(all: [Change], waits_for: [Int], step_size: Int) -> List<List<Change>> 
   claim if are_settled(waits_for, all.size) { joined(result) == all }
   claim end_when_settled(result, waits_for, step_size)
   claim are_full(result, step_size)
+  claim every step in result {
+    every change in step { all.has(change) }
+  }
 
   var steps = List<List<Change>>(), start = 0, due = 0
   for at, awaited in waits_for {

@@ -166,7 +166,7 @@ proof fn steps_are_safe_and_small(
   require is_setting(made.plan, held, published, additions, withdrawals, exposed)
   require joined(made.steps) == changes.in_sequence(additions, withdrawals)
   require steps.end_when_spared(made.steps, additions, exposed, step_size)
-  require steps.are_full(made.steps, step_size)
+  require steps.are_full(made.steps, step_size), steps.are_unmixed(made.steps)
   claim made.is_safe(published) and made.has_steps_of(step_size, published)
 
   prove every n in 0..made.steps.size {
@@ -192,6 +192,115 @@ proof fn steps_are_safe_and_small(
     made.plan.is_spared(published, joined(made.steps[..n + 1]))
   } by {
     start_of_joined(made.steps, n, made.steps[n].size)
+  }
+}
+
+proof fn stays_published(published: [Authorization], done: [Change], roa: Authorization) {
+  decreases done.size
+  claim if (published.has(roa) or done.has(:add(roa))) and not done.has(:withdraw(roa)) {
+    applied(published, done).has(roa)
+  }
+
+  if done.size > 0 { stays_published(published, done[..done.size - 1], roa) }
+}
+
+// The changes may be in any order, so long as no withdrawal is made without all the additions.
+proof fn valid_while_additions_lead(
+  plan: Plan,
+  held: [Prefix],
+  published: [Authorization],
+  additions: [Authorization],
+  withdrawals: [Authorization],
+  exposed: [Announcement],
+  done: [Change],
+) {
+  require is_setting(plan, held, published, additions, withdrawals, exposed)
+  require every roa: Authorization {
+    if done.has(:withdraw(roa)) { withdrawals.has(roa) }
+  }
+
+  require steps.only_adds(done) or every roa in additions { done.has(:add(roa)) }
+  claim plan.stays_valid(published, done)
+
+  now = applied(published, done)
+  prove every roa in published { now.has(roa) or done.has(:withdraw(roa)) } by {
+    stays_published(published, done, roa)
+  }
+
+  if not steps.only_adds(done) {
+    prove every roa in plan.authorizations { now.has(roa) } by {
+      stays_published(published, done, roa)
+    }
+
+    prove every route in plan.uncovered {
+      every roa in withdrawals { not roa.prefix.covers(route.prefix) }
+    } by {
+      uncovered_is_untouched(held, withdrawals, route)
+    }
+  }
+}
+
+proof fn steps_are_safe_midway(
+  made: Changeover,
+  held: [Prefix],
+  published: [Authorization],
+  additions: [Authorization],
+  withdrawals: [Authorization],
+  exposed: [Announcement],
+) {
+  require is_setting(made.plan, held, published, additions, withdrawals, exposed)
+  require joined(made.steps) == changes.in_sequence(additions, withdrawals)
+  require steps.are_unmixed(made.steps), every step in made.steps { step.size > 0 }
+  claim made.is_safe_midway(published)
+
+  prove every n in 0..made.steps.size {
+    every arrived: List<Change> {
+      if (every change in arrived { made.steps[n].has(change) }) {
+        made.plan.stays_valid(published, joined(made.steps[..n]) + arrived)
+      }
+    }
+  } by {
+    additions_lead(made.steps, additions, withdrawals, n, arrived)
+    valid_while_additions_lead(
+      made.plan,
+      held,
+      published,
+      additions,
+      withdrawals,
+      exposed,
+      joined(made.steps[..n]) + arrived,
+    )
+  }
+}
+
+// A step that withdraws has only withdrawals, so every addition is in an earlier one.
+proof fn additions_lead(
+  all: [List<Change>],
+  additions: [Authorization],
+  withdrawals: [Authorization],
+  n: Int,
+  arrived: [Change],
+) {
+  require joined(all) == changes.in_sequence(additions, withdrawals), steps.are_unmixed(all)
+  require 0 <= n < all.size, all[n].size > 0, every change in arrived { all[n].has(change) }
+
+  spec before = joined(all[..n])
+  spec done = before + arrived
+  claim every roa: Authorization {
+    if done.has(:withdraw(roa)) { withdrawals.has(roa) }
+  }
+
+  claim steps.only_adds(done) or every roa in additions { done.has(:add(roa)) }
+
+  start_of_joined(all, n, all[n].size)
+  sequence_has(additions, withdrawals)
+  prove joined(all)[before.size] == all[n][0]
+  if steps.only_adds(all[n]) {
+    prove before.size < additions.size
+    prove steps.only_adds(before)
+  } else {
+    prove before.size >= additions.size
+    prove every at in 0..additions.size { before[at] == :add(additions[at]) }
   }
 }
 

@@ -43,12 +43,13 @@ fn modeled(root: Root, real: Authorization) -> Roa {
   Roa { origin: real.origin, name, max_size: real.max_length - root.length }
 }
 
-// A step takes `size` changes, or what's left, and then one more for as long as it isn't safe to
-// stop. `safe_counts` has each number of changes after which it is.
+// A step takes `size` changes, or what's left of its kind, and then one more for as long as it
+// isn't safe to stop. `safe_counts` has each number of changes after which it is.
 fn cut_by_size(all: [Change], safe_counts: [Int], size: Int) -> List<List<Change>> {
   var steps = List<List<Change>>(), start = 0
   while start < all.size {
-    var end = min(start + size, all.size)
+    addition_count = all.count(change => change is :add(_))
+    var end = min(start + size, if start < addition_count { addition_count } else { all.size })
     while not safe_counts.has(end) { end += 1 }
     steps.push(all[start..end])
     start = end
