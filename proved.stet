@@ -119,7 +119,12 @@ pub fn changeover_from_table(
   prove every roa in made.plan.authorizations { table.has(roa.origin) }
   prove every route in seen {
     if not is_in(table, route) and is_dropped(last, route) and not is_dropped(published, route) {
-      made.warnings.has(Warning { route, before: verdict_under(published, route), after: :invalid })
+      made.warnings.has(Warning {
+        route,
+        before: verdict_under(published, route),
+        after: :invalid,
+        worst: :invalid,
+      })
     }
   }
 

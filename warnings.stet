@@ -3,8 +3,9 @@
 import ./routes { Announcement }
 import ./validator { Validator, Verdict }
 
-// A route with its verdicts before the first step and after the last, which differ.
-pub data Warning { route: Announcement, before: Verdict, after: Verdict }
+// A route with its verdicts before the first step and after the last, which differ. `worst` is the
+// worst that it has from the start to the end, both included, with the changes made one at a time.
+pub data Warning { route: Announcement, before: Verdict, after: Verdict, worst: Verdict }
 
 pub fn find(watched: Set<Announcement>, first: Validator, last: Validator) -> List<Warning> {
   claim every warning: Warning {
@@ -22,8 +23,16 @@ pub fn find(watched: Set<Announcement>, first: Validator, last: Validator) -> Li
 
     invariant are_in_order(found)
 
-    warning = Warning { route, before: first.verdict(route), after: last.verdict(route) }
-    if warning.before != warning.after { found.push(warning) }
+    before = first.verdict(route)
+    after = last.verdict(route)
+    if before == after { continue }
+    is_dropped = before == :invalid or after == :invalid
+    found.push(Warning {
+      route,
+      before,
+      after,
+      worst: if is_dropped { :invalid } else { :not_found },
+    })
   }
 
   found

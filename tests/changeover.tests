@@ -46,6 +46,8 @@ fn warnings(found: Changeover) -> List<Text> {
   found.warnings.map(warning => "{warning.route}: {warning.before} to {warning.after}")
 }
 
+fn worsts(found: Changeover) -> List<Text> { found.warnings.map(warning => "{warning.worst}") }
+
 test "another origin's block goes up before the block around it" {
   seen = "AS64510 10.0.9.0/24, AS64501 10.0.5.0/24"
   found = changeover([64500, 64501], "AS64500 10.0.0.0/16, AS64501 10.0.5.0/24", seen: seen)
@@ -89,6 +91,7 @@ test "a loose authorization is withdrawn once the tight ones are up" {
 
   expect left_alone(found) == []
   expect warnings(found) == ["AS64500 10.0.2.0/24: valid to invalid"]
+  expect worsts(found) == ["invalid"]
 }
 
 test "an origin with no routes is retired, and what isn't mine to withdraw is left alone" {
@@ -173,6 +176,7 @@ test "a withdrawal never shares a step with its replacement" {
   expect steps(found)
     == ["add AS64500 10.0.1.0/24-24, add AS64500 10.0.0.0/16-16", "withdraw AS64500 10.0.0.0/16-24"]
   expect warnings(found) == ["AS64500 10.0.2.0/24: valid to invalid"]
+  expect worsts(found) == ["invalid"]
 }
 
 test "the withdrawals start a new step, and count from there" {
@@ -219,6 +223,32 @@ test "size 1 doesn't part changes that have to go together" {
 test "changes that have to go together count one by one toward the size" {
   found = with_size(3, [64500, 64501], "{five_blocks}, AS64501 10.2.0.0/16")
   expect found.steps.map(step => step.size) == [3, 3]
+}
+
+test "a warning gives the worst verdict on the way, whatever the step size" {
+  published = "AS64500 10.0.0.0/16, AS64500 10.0.1.0/24"
+  seen = "AS64500 10.0.1.0/24, AS64500 10.0.0.0/16, AS64511 10.0.9.0/24"
+  found = each(changeover([64500], "", published, seen), with_size(2, [64500], "", published, seen))
+  expect warnings(found) == [
+    "AS64500 10.0.0.0/16: valid to not found",
+    "AS64500 10.0.1.0/24: valid to not found",
+    "AS64511 10.0.9.0/24: invalid to not found",
+  ]
+
+  expect worsts(found) == ["not found", "invalid", "invalid"]
+}
+
+test "a route isn't dropped on the way if the last authorization over it admits it" {
+  published = "AS64500 10.0.0.0/16-24, AS64500 10.0.1.0/24"
+  found = changeover([64500], "", published, "AS64500 10.0.1.0/24")
+  expect steps(found) == ["withdraw AS64500 10.0.1.0/24-24", "withdraw AS64500 10.0.0.0/16-24"]
+  expect warnings(found) == ["AS64500 10.0.1.0/24: valid to not found"]
+  expect worsts(found) == ["not found"]
+}
+
+test "of two origins that share a block, the one that's withdrawn first is dropped on the way" {
+  both = "AS1 10.0.0.0/16, AS2 10.0.0.0/16"
+  expect worsts(changeover([1, 2], "", both, both)) == ["invalid", "not found"]
 }
 
 port Router {
