@@ -291,6 +291,7 @@ pub fn changeover<E>(
   claim if succeeds { result.makes_due_changes(holdings, origins, published) }
   claim if succeeds { result.ends_at_plan(published) }
   claim if succeeds { result.warns_exactly(published, seen) }
+  claim if succeeds { result.warns_of_every_drop(published, seen) }
   claim if succeeds { result.is_in_order() }
 
   claim fails == (origins.has(0) or look_up_one failed _)
@@ -339,6 +340,7 @@ pub fn changeover_with_step_size<E>(
   claim if succeeds { result.makes_due_changes(holdings, origins, published) }
   claim if succeeds { result.ends_at_plan(published) }
   claim if succeeds { result.warns_exactly(published, seen) }
+  claim if succeeds { result.warns_of_every_drop(published, seen) }
   claim if succeeds { result.is_in_order() }
 
   claim fails == (origins.has(0) or step_size < 1 or look_up_one failed _)
@@ -373,6 +375,7 @@ fn changeover_for(
   claim result.makes_due_changes(holdings, origins, published)
   claim result.ends_at_plan(published)
   claim result.warns_exactly(published, seen)
+  claim result.warns_of_every_drop(published, seen)
   claim result.is_in_order()
 
   // The changes don't depend on the step size.
@@ -514,7 +517,42 @@ pub spec fn Changeover.warns_exactly(
         and not @plan.lists(warning.route)
         and warning.before == verdict_under(published, warning.route)
         and warning.after == verdict_under(applied(published, joined(@steps)), warning.route)
-        and warning.before != warning.after)
+        and warning.before != warning.after
+        and is_worst(warning.worst, published, joined(@steps), warning.route))
+  }
+}
+
+// The route has this verdict at the start or after one of the changes, and never a worse one.
+pub spec fn is_worst(
+  worst: Verdict,
+  published: [Authorization],
+  all: [Change],
+  route: Announcement,
+) -> Bool {
+  (any count in 0..=all.size {
+    verdict_under(applied(published, all[..count]), route) == worst
+  })
+    and every count in 0..=all.size {
+      not verdict_under(applied(published, all[..count]), route).is_worse_than(worst)
+    }
+}
+
+// If routers accept someone else's route at the start, and drop it after any change, a warning says
+// that it can be invalid.
+pub spec fn Changeover.warns_of_every_drop(
+  self,
+  published: [Authorization],
+  seen: [Announcement],
+) -> Bool {
+  all = joined(@steps)
+  every route in seen {
+    every count in 0..=all.size {
+      if not @plan.lists(route)
+          and verdict_under(published, route) != :invalid
+          and verdict_under(applied(published, all[..count]), route) == :invalid {
+        any warning in @warnings { warning.route == route and warning.worst == :invalid }
+      }
+    }
   }
 }
 

@@ -18,9 +18,11 @@ fn verdict(published: Set<Roa>, route: Route) -> Text {
   if is_admitted { "valid" } else { "invalid" }
 }
 
+const best_first: List<Text> = ["valid", "not found", "invalid"]
+
 fn rank(published: Set<Roa>, route: Route) -> Int {
   words = verdict(published, route)
-  ["valid", "not found", "invalid"].find(words) else panic("{words} isn't a verdict")
+  best_first.find(words) else panic("{words} isn't a verdict")
 }
 
 fn in_change_order(roas: Set<Roa>) -> List<Roa> {
@@ -87,6 +89,7 @@ fn check(
     one => not planned.has(one) and origins.has(one.origin) and held_names.has(one.name)
   )
 
+  var worst = Map.of(seen, route => (route, rank(first, route)))
   var now = copy first, steps = List<List<Change>>(), step = List<Change>()
   for changed in in_change_order(planned.difference(first)) + in_change_order(withdrawn) {
     if planned.has(changed) {
@@ -97,6 +100,7 @@ fn check(
       step.push(:withdraw(real_roa(root, changed)))
     }
 
+    for route in seen { worst[route] = max(worst[route], rank(now, route)) }
     if mine.all(route => rank(now, route) <= rank(first, route)) {
       steps.push(replace(edit step, []))
     }
@@ -126,6 +130,8 @@ fn check(
     .sorted_by(route => (route.origin, route.name))
   expect found.warnings.map(warning => (warning.route, "{warning.before}", "{warning.after}"))
     == warned.map(route => (real_route(root, route), verdict(first, route), verdict(now, route)))
+  expect found.warnings.map(warning => "{warning.worst}")
+    == warned.map(route => best_first[worst[route]])
 }
 
 fn any_route(edit rng: random.Rng) -> Route {
