@@ -26,6 +26,7 @@
 15. The step size never changes the plan, what's left alone or the warnings.
 16. An announcement of mine that's valid at the start stays valid, whichever of a step's changes a
     validator has yet to see.
+17. No warned route is ever worse off, after any change, than its warning says.
 
 ## Other rules
 - Authorizations may overlap where that makes the set smaller, as `10.0.0.0/22-23` and
@@ -56,3 +57,5 @@
   before any lookup.
 - What's left alone is sorted as the plan is, and then by maximum length. Warnings are sorted as
   uncovered announcements are, and include a route whose verdict gets better.
+- A warning's worst verdict is the worst that its route has from the start to the end, both included.
+  The changes are taken one at a time in their order, whatever the step size.

@@ -101,6 +101,7 @@ fn main() {
   found = roa.changeover(holdings, [64500], _ => mine, published, seen)
   for warning in found.warnings {
     Console.print("{warning.route} goes from {warning.before} to {warning.after}")
+    Console.print("  at worst it's {warning.worst}")
   }
 
   for authorization in found.left_alone { Console.print("left alone: {authorization}") }
@@ -112,6 +113,7 @@ fn main() {
 
 ```text
 AS64500 10.0.2.0/24 goes from valid to invalid
+  at worst it's invalid
 left alone: AS64510 10.5.0.0/16-16
 step 1: add AS64500 10.0.1.0/24-24
 step 2: add AS64500 10.0.0.0/16-16
@@ -120,7 +122,8 @@ step 3: withdraw AS64500 10.0.0.0/16-24
 
 **Read the warnings first.** The steps protect your announcements, which are all that the lookup
 lists. A seen route may be a hijack, so it never changes the plan or the steps. If the plan cuts off
-a customer, you only get a warning.
+a customer, you only get a warning. Go by its `worst`, since a route that goes from valid to not found
+may be invalid, and so dropped, between two withdrawals.
 
 Submit each step's changes together, and wait for validators to have them before the next. A step
 ends as soon as none of your announcements has a worse verdict than it had before the first, so most
@@ -140,7 +143,7 @@ prefix. So to retire an origin, list it with no routes. The others are left alon
 | `found.plan` | The plan that `minimize` returns. |
 | `found.steps` | Each is a list of `Change`s, which are `:add(authorization)` or `:withdraw(authorization)`. |
 | `found.left_alone` | What's published, and is neither in the plan nor withdrawn. It's sorted as the plan is, and then by maximum length. |
-| `found.warnings` | Each seen `route` that isn't yours and ends with another verdict, with the verdicts `before` and `after`. They're sorted as `uncovered` is. |
+| `found.warnings` | Each seen `route` that isn't yours and ends with another verdict, with the verdicts `before` and `after`. `worst` is the worst that it has from the start to the end, both included, with the changes made one at a time whatever the step size. They're sorted as `uncovered` is. |
 
 For a million routes against a million authorizations, `verdicts` takes 1 to 2 seconds. With a
 million announcements too, `changeover` takes about 6 seconds, or 13 if every route is inside a
@@ -213,7 +216,10 @@ Of `changeover`, for any published authorizations and seen routes too:
   in the plan, has an origin that you listed, and is wholly held. `left_alone` has the rest.
 - Making the changes one after another ends with just the plan and what's left alone published.
 - There's a warning, with both verdicts, for every seen route that isn't yours and ends with another
-  verdict, and for no other.
+  verdict, and for no other. Its route has the `worst` verdict at the start or after some change, and
+  never has a worse one.
+- If a seen route that isn't yours is accepted at the start and dropped after any change, it has a
+  warning whose `worst` is invalid.
 - The changes, what's left alone and the warnings are in the orders given above, with no repeats.
 - A seen route never changes the plan or the steps. This is proved from the point where the lookups
   are done.
@@ -261,8 +267,9 @@ whatever the step size. The laws that join several functions are in [proved.stet
 - They can't know whether your lookup tells the truth, or whether you've listed every origin,
   every published authorization and every route that matters.
 - The plan admits nothing unannounced, but an authorization that's left alone still can.
-- The steps protect only your announcements, and a warning compares only the start with the end. A
-  seen route that goes from valid to not found may be invalid between two steps.
+- The steps protect only your announcements. A warning's `worst` takes the changes in their order, so
+  a validator that gets one step's withdrawals in another order may drop a route whose `worst` is
+  not found.
 - For a validator that has only some of a step's changes, they protect just the announcements that
   start as valid. One that starts as not found may be invalid there until the rest arrive. They say
   nothing of a validator that gets a later step's changes before an earlier one's.

@@ -8,7 +8,7 @@ must be proved
 must only panic explicitly
 must terminate
 
-part proofs/changeover
+part proofs/changeover, proofs/worst
 
 import ./changes { Difference, applied }
 import ./cover { smallest_cover }
@@ -401,7 +401,7 @@ fn changeover_for(
     plan,
     steps: steps.cut(additions, withdrawals, exposed, step_size),
     left_alone,
-    warnings: warnings.find(Set.of(seen).difference(announced), before, after),
+    warnings: warnings.find(Set.of(seen).difference(announced), before, after, withdrawals),
   }
 
   spec all = changes.in_sequence(additions, withdrawals)
@@ -425,6 +425,7 @@ fn changeover_for(
     )
   }
 
+  proof warnings_are_complete(made, published, seen, additions, withdrawals)
   made
 }
 

@@ -1,24 +1,38 @@
 // The routes whose verdicts a changeover changes.
 
-import ./routes { Announcement }
+import ./index { Index }
+import ./prefix { Prefix }
+import ./routes { Announcement, Authorization }
+import ./sets { set_of }
 import ./validator { Validator, Verdict }
 
 // A route with its verdicts before the first step and after the last, which differ. `worst` is the
 // worst that it has from the start to the end, both included, with the changes made one at a time.
 pub data Warning { route: Announcement, before: Verdict, after: Verdict, worst: Verdict }
 
-pub fn find(watched: Set<Announcement>, first: Validator, last: Validator) -> List<Warning> {
+// No addition admits a route in `watched`. So one that isn't invalid at either end goes from valid
+// to not found, as the authorizations over it are withdrawn. It's dropped on the way unless the
+// last of those to go admits it.
+pub fn find(
+  watched: Set<Announcement>,
+  first: Validator,
+  last: Validator,
+  withdrawals: [Authorization],
+) -> List<Warning> {
   claim every warning: Warning {
-    result.has(warning) == (watched.has(warning.route) and is_due(warning, first, last))
+    result.has(warning)
+      == (watched.has(warning.route) and is_due(warning, first, last, withdrawals))
   }
 
   claim are_in_order(result)
 
+  leaving = Withdrawals.new(withdrawals)
   in_order = routes.sorted(watched)
   var found = List<Warning>()
   for at, route in in_order {
     invariant every warning: Warning {
-      found.has(warning) == (in_order[..at].has(warning.route) and is_due(warning, first, last))
+      found.has(warning)
+        == (in_order[..at].has(warning.route) and is_due(warning, first, last, withdrawals))
     }
 
     invariant are_in_order(found)
@@ -26,22 +40,93 @@ pub fn find(watched: Set<Announcement>, first: Validator, last: Validator) -> Li
     before = first.verdict(route)
     after = last.verdict(route)
     if before == after { continue }
-    is_dropped = before == :invalid or after == :invalid
-    found.push(Warning {
-      route,
-      before,
-      after,
-      worst: if is_dropped { :invalid } else { :not_found },
-    })
+    is_dropped = before == :invalid or after == :invalid or leaving.strands(route)
+    worst: Verdict = if is_dropped { :invalid } else { :not_found }
+    found.push(Warning { route, before, after, worst })
   }
 
   found
 }
 
-pub spec fn is_due(warning: Warning, first: Validator, last: Validator) -> Bool {
+pub spec fn is_due(
+  warning: Warning,
+  first: Validator,
+  last: Validator,
+  withdrawals: [Authorization],
+) -> Bool {
   warning.before == first.expected(warning.route)
     and warning.after == last.expected(warning.route)
     and warning.before != warning.after
+    and warning.worst == worst_between(warning.before, warning.after, withdrawals, warning.route)
+}
+
+pub spec fn worst_between(
+  before: Verdict,
+  after: Verdict,
+  withdrawals: [Authorization],
+  route: Announcement,
+) -> Verdict {
+  is_dropped = before == :invalid or after == :invalid or is_stranded(withdrawals, route)
+  if is_dropped { :invalid } else { :not_found }
+}
+
+// The last of the withdrawals that cover the route doesn't admit it.
+pub spec fn is_stranded(withdrawals: [Authorization], route: Announcement) -> Bool {
+  at = last_cover(withdrawals, route)
+  at >= 0 and not withdrawals[at].admits(route)
+}
+
+// The position of the last authorization that covers the route, or -1.
+pub spec fn last_cover(roas: [Authorization], route: Announcement) -> Int {
+  claim -1 <= result < roas.size
+  claim result == -1 or roas[result].prefix.covers(route.prefix)
+  claim every later in result + 1..roas.size { not roas[later].prefix.covers(route.prefix) }
+
+  last = roas.last() else return -1
+  if last.prefix.covers(route.prefix) { return roas.size - 1 }
+  last_cover(roas[..roas.size - 1], route)
+}
+
+// Where each block last comes among the withdrawals.
+type Withdrawals { roas: [Authorization], blocks: Index, last_at: Map<Prefix, Int> }
+  claim are_last_positions(@last_at, @roas)
+  claim every block: Prefix { @blocks.has(block) == @last_at.has(block) }
+
+spec fn are_last_positions(last_at: Map<Prefix, Int>, roas: [Authorization]) -> Bool {
+  (every block, at in last_at { 0 <= at < roas.size and roas[at].prefix == block })
+    and every at in 0..roas.size { last_at.get(roas[at].prefix) is some(last) and at <= last }
+}
+
+fn Withdrawals.new(roas: [Authorization]) -> Withdrawals {
+  claim result.roas == roas
+
+  var last_at = Map<Prefix, Int>()
+  for at, roa in roas {
+    invariant are_last_positions(last_at, roas[..at])
+
+    last_at[roa.prefix] = at
+  }
+
+  Withdrawals { roas, blocks: Index.new(set_of(last_at.keys())), last_at }
+}
+
+fn Withdrawals.strands(self, route: Announcement) -> Bool {
+  claim result == is_stranded(@roas, route)
+
+  covers = @blocks.covering(route.prefix)
+  var latest = -1
+  for done, block in covers {
+    invariant -1 <= latest < @roas.size
+    invariant latest == -1 or @roas[latest].prefix.covers(route.prefix)
+    invariant every at in 0..@roas.size {
+      if covers[..done].has(@roas[at].prefix) { at <= latest }
+    }
+
+    latest = max(latest, @last_at[block])
+  }
+
+  prove latest == last_cover(@roas, route)
+  latest >= 0 and not @roas[latest].admits(route)
 }
 
 // They're sorted by route, and no route comes twice.
