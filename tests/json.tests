@@ -1,3 +1,4 @@
+import addr
 import json { Json }
 import roa { Prefix }
 
@@ -14,4 +15,20 @@ test "a prefix is a string in JSON, and is written back as it was" {
 test "a field that isn't exactly one block is refused" {
   field = each(`"10.0.1.0"`, `"2001:db8::"`, `"10.1.2.3/8"`, `" 10.0.1.0/24"`, `""`, "24", "null")
   expect json.decode<Export>(`{"prefix":` + field + "}") fails json.Error { path: "prefix", .. }
+}
+
+fn expect_read_as_text_is(text: Str) {
+  parsed: Prefix? = Prefix.parse(text) catch _ { none }
+  read: Prefix? = json.decode<Export>(`{"prefix":` + json.quote(text) + "}").prefix catch _ { none }
+  expect read == parsed
+}
+
+test "any text is read or refused just as it is outside JSON" (text: Text) {
+  expect_read_as_text_is(text)
+}
+
+test "so is any address, with a length or without" (first: addr.Addr, length: u8) {
+  start = if addr.Net.new(first, length) is some(net) { net.first } else { first }
+  address = each("{start}", "{first}")
+  expect_read_as_text_is(address + each("", "/", "/{length}", "/0{length}", "/{length} ", "/32"))
 }
