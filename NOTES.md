@@ -14,7 +14,7 @@
 7. The lookup only reads, so a caller fetches its routes first.
 8. No plan that I'm given has an authorization for AS0. Nothing is ever called valid for origin 0,
    or by an AS0 authorization.
-9. A prefix that's read from text has just the length that the text gives.
+9. A prefix that's read from text, or from JSON, has just the length that the text gives.
 10. After every step of a changeover, none of my announcements has a worse verdict than it had
     before the first. My announcements are all that the lookup lists, held or not.
 11. The steps end with just the plan and what's left alone published. Nothing is withdrawn that I

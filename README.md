@@ -72,7 +72,7 @@ routers first, put their answers in a Map, and call
 | `plan.uncovered` | The announcements that aren't wholly inside the holdings, each with an `origin` and a `prefix`. |
 | `plan.admits(announcement)` | Whether the plan makes it valid. An authorization has `admits` too. |
 | `Prefix.parse(text)` | Reads CIDR notation. It fails with `BadPrefix` for anything else, such as 10.1.2.3/8, or 192.0.2.0 with no length. Write a host route with /32 or /128. |
-| `Prefix.from_net(net)`, `prefix.net()` | Convert from and to std's `addr.Net`. Read text with `Prefix.parse`, since std takes an address with no length for that one address. |
+| `Prefix.from_net(net)`, `prefix.net()` | Convert from and to std's `addr.Net`. Read text with `Prefix.parse`, and JSON into a `Prefix` field, since std takes an address with no length for that one address. |
 | `Prefix.new(family, address, length)` | Takes a `U128`, with an IPv4 address in its top 32 bits. It returns none for a bad length, or a bit that's set after it. |
 | `prefix.covers(other)` | Whether all of `other` is inside `prefix`. |
 
@@ -80,6 +80,34 @@ Both lists are sorted by origin, then IPv4 before IPv6, then by address and leng
 million announcements takes about 1.3 seconds and 280 MB. `plan.admits` tries each authorization in
 turn, so it suits spot checks: 80,000 calls on a plan of 80,000 take about 7 seconds. To check a
 whole table, use `verdicts`.
+
+### Reading prefixes from JSON
+**Make the field a `Prefix`.** It's a string, which is written as the prefix prints, and is read or
+refused just as `Prefix.parse` would. Don't read an `addr.Net` and convert it. That takes
+`"10.0.1.0"` for a /32, and a changeover would then withdraw your live /24's authorization.
+
+```stet
+import json { Json }
+import net/roa { Prefix }
+
+data Route is Json { prefix: Prefix }
+
+fn main() {
+  for line in [`{"prefix":"10.0.1.0/24"}`, `{"prefix":"10.0.1.0"}`] {
+    route = json.decode<Route>(line) catch problem {
+      Console.print("refused: {problem}")
+      return
+    }
+
+    Console.print("announced: {route.prefix}")
+  }
+}
+```
+
+```text
+announced: 10.0.1.0/24
+refused: "prefix": must be a prefix, such as 192.0.2.0/24 or 2001:db8::/32
+```
 
 ## From what's published to the plan
 Order matters. If a /16's authorization goes up before that of your other origin's /24 inside it,
@@ -251,6 +279,8 @@ For any prefix and any authorization:
 - `Prefix.parse` accepts just CIDR notation that has a length, with no bit set after it. It returns
   that block, whose length is the number after the slash. Otherwise its `BadPrefix` holds the whole
   text, and its message quotes that.
+- The reader that JSON calls with a field's string accepts just what `Prefix.parse` does, returns the
+  same prefix, and can't panic.
 - `Authorization.parse` accepts just what an authorization prints as, but with the prefix in any
   form that `Prefix.parse` reads, and perhaps without a maximum length that's the prefix's own. It
   returns that authorization. Otherwise its `BadAuthorization` holds the whole text, and its message
@@ -290,6 +320,8 @@ whatever the step size. The laws that join several functions are in [proved.stet
   proved to return a smallest one, but there can be several.
 - The examples at the end of a `BadPrefix`'s or a `BadAuthorization`'s message, and the words of a
   `ZeroOrigin`'s, of a `BadStepSize`'s and of a verdict.
+- That std's JSON gives a prefix's string to that reader and refuses any other value, and that it
+  writes a prefix as it prints.
 - That `stet add` accepts the package, and `stet prove` a program that uses it.
 - That the examples above print what's shown, and that a lookup doesn't compile if it writes a file,
   uses the network or runs a program.

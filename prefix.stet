@@ -43,6 +43,19 @@ Prefix is Shown {
   }
 }
 
+// This lets a prefix be a field in JSON, where it's a string.
+pub Prefix is FromText {
+  misfit = "must be a prefix, such as 192.0.2.0/24 or 2001:db8::/32"
+
+  fn read(text: Str) -> Prefix? {
+    claim (result is not none) == (Prefix.parse(text) returns _)
+    claim if result is some(block) { block == Prefix.parse(text) }
+    claim never panics
+
+    Prefix.parse(text) catch _ { none }
+  }
+}
+
 // Returns the block of this length that starts at `address`. It's none if the family has no such
 // length, or if the address has a bit set after it, as in 10.1.2.3/8. That's likely a slip, and
 // clearing the bits could take in far more than was meant.
@@ -81,6 +94,8 @@ pub fn Prefix.parse(text: Str) -> Prefix fails BadPrefix {
   Prefix.from_net(addr.parse_net(text) else fail BadPrefix { entry: text })
 }
 
+// std reads an address with no length as that one address, so for text use `parse`, and for JSON
+// make the field a Prefix.
 pub fn Prefix.from_net(net: addr.Net) -> Prefix {
   claim result.is_block(net.first, net.prefix_length)
 

@@ -19,7 +19,7 @@ readme_block() {
 }
 
 echo "The README's examples print what the README says."
-for number in 1 2 3; do
+for number in 1 2 3 4; do
   readme_block stet $number | sed 's|^import net/roa|import roa|' > example.stet
   readme_block text $number > expected.txt
   test -s expected.txt

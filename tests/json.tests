@@ -17,6 +17,17 @@ test "a field that isn't exactly one block is refused" {
   expect json.decode<Export>(`{"prefix":` + field + "}") fails json.Error { path: "prefix", .. }
 }
 
+test "a refusal says which field it was, and shows what a prefix looks like" {
+  expect json.decode<Export>(`{"prefix":"10.0.1.0"}`) fails problem
+    and "{problem}" == `"prefix": must be a prefix, such as 192.0.2.0/24 or 2001:db8::/32`
+}
+
+test "any prefix reads back from JSON" (first: addr.Addr, length: roa.Length) {
+  prefix = Prefix.from_net(addr.Net.new(first, length) else return)
+  expect json.encode(Export { prefix }) == `{"prefix":"` + "{prefix}" + `"}`
+  expect json.decode<Export>(json.encode(Export { prefix })).prefix == prefix
+}
+
 fn expect_read_as_text_is(text: Str) {
   parsed: Prefix? = Prefix.parse(text) catch _ { none }
   read: Prefix? = json.decode<Export>(`{"prefix":` + json.quote(text) + "}").prefix catch _ { none }
