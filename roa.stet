@@ -254,6 +254,10 @@ pub data Changeover {
   // Each seen route that isn't one of your announcements, and that ends with another verdict.
   // They're sorted as uncovered announcements are.
   warnings: List<Warning>,
+  // The withdrawn authorizations' prefixes that no single authorization's prefix covers at the end,
+  // so that routers accept them from any origin. Each comes once, even inside another. IPv4 comes
+  // before IPv6, and then they go by address and length.
+  opened: List<Prefix>,
 }
 
 // Returns the plan that `minimize` does, with the same lookups and failures, and the steps that
@@ -402,6 +406,7 @@ fn changeover_for(
     steps: steps.cut(additions, withdrawals, exposed, step_size),
     left_alone,
     warnings: warnings.find(Set.of(seen).difference(announced), before, after, withdrawals),
+    opened: [],
   }
 
   spec all = changes.in_sequence(additions, withdrawals)

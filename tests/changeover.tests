@@ -48,6 +48,8 @@ fn warnings(found: Changeover) -> List<Text> {
 
 fn worsts(found: Changeover) -> List<Text> { found.warnings.map(warning => "{warning.worst}") }
 
+fn opened(found: Changeover) -> List<Text> { found.opened.map(block => "{block}") }
+
 test "another origin's block goes up before the block around it" {
   seen = "AS64510 10.0.9.0/24, AS64501 10.0.5.0/24"
   found = changeover([64500, 64501], "AS64500 10.0.0.0/16, AS64501 10.0.5.0/24", seen: seen)
@@ -91,7 +93,7 @@ test "a loose authorization is withdrawn once the tight ones are up" {
 
   expect left_alone(found) == []
   expect warnings(found) == ["AS64500 10.0.2.0/24: valid to invalid"]
-  expect worsts(found) == ["invalid"]
+  expect worsts(found) == ["invalid"] and opened(found) == []
 }
 
 test "an origin with no routes is retired, and what isn't mine to withdraw is left alone" {
@@ -176,7 +178,7 @@ test "a withdrawal never shares a step with its replacement" {
   expect steps(found)
     == ["add AS64500 10.0.1.0/24-24, add AS64500 10.0.0.0/16-16", "withdraw AS64500 10.0.0.0/16-24"]
   expect warnings(found) == ["AS64500 10.0.2.0/24: valid to invalid"]
-  expect worsts(found) == ["invalid"]
+  expect worsts(found) == ["invalid"] and opened(found) == []
 }
 
 test "the withdrawals start a new step, and count from there" {
@@ -189,6 +191,8 @@ test "the withdrawals start a new step, and count from there" {
     "withdraw AS64502 10.6.0.0/16-16, withdraw AS64502 10.7.0.0/16-16",
     "withdraw AS64502 10.8.0.0/16-16",
   ]
+
+  expect opened(found) == ["10.6.0.0/16", "10.7.0.0/16", "10.8.0.0/16"]
 }
 
 test "a lone addition has a step to itself, and what's left alone is in none" {
@@ -236,6 +240,7 @@ test "a warning gives the worst verdict on the way, whatever the step size" {
   ]
 
   expect worsts(found) == ["not found", "invalid", "invalid"]
+  expect opened(found) == ["10.0.0.0/16", "10.0.1.0/24"]
 }
 
 test "a route isn't dropped on the way if the last authorization over it admits it" {
@@ -249,6 +254,50 @@ test "a route isn't dropped on the way if the last authorization over it admits 
 test "of two origins that share a block, the one that's withdrawn first is dropped on the way" {
   both = "AS1 10.0.0.0/16, AS2 10.0.0.0/16"
   expect worsts(changeover([1, 2], "", both, both)) == ["invalid", "not found"]
+}
+
+const two_loose = "AS64500 10.0.0.0/16-24, AS64500 10.0.0.0/16-20"
+
+const two_loose_steps: List<Text> = [
+  "add AS64500 10.0.1.0/24-24",
+  "withdraw AS64500 10.0.0.0/16-20",
+  "withdraw AS64500 10.0.0.0/16-24",
+]
+
+test "a prefix that loses its last authorization is listed as opened, once" {
+  found = changeover([64500], "AS64500 10.0.1.0/24", two_loose)
+  expect steps(found) == two_loose_steps
+  expect opened(found) == ["10.0.0.0/16"] and warnings(found) == []
+}
+
+test "nothing is opened under an authorization that's left alone" {
+  found = changeover([64500], "AS64500 10.0.1.0/24", "{two_loose}, AS0 10.0.0.0/8-32")
+  expect steps(found) == two_loose_steps
+  expect left_alone(found) == ["AS0 10.0.0.0/8-32"] and opened(found) == []
+}
+
+test "a prefix is opened even if its halves have authorizations" {
+  found = changeover([1], "AS1 10.0.0.0/17, AS1 10.0.128.0/17", "AS1 10.0.0.0/16-17")
+  expect opened(found) == ["10.0.0.0/16"]
+}
+
+test "what's opened goes by family, address and length, whatever the origin" {
+  holdings = [Prefix.parse("0.0.0.0/0"), Prefix.parse("::/0")]
+  published = written.authorizations(
+    "AS1 8000::/1, AS1 ::/0, AS1 200.0.0.0/8, AS2 10.0.0.0/9, AS3 10.0.0.0/8, AS1 10.0.0.0/9"
+  )
+
+  expect opened(roa.changeover(holdings, [1, 2, 3], _ => [], published, []))
+    == ["10.0.0.0/8", "10.0.0.0/9", "200.0.0.0/8", "::/0", "8000::/1"]
+}
+
+test "an AS0 authorization closes what's opened, and cuts off a route with no authorization" {
+  mine = "AS64500 10.0.1.0/24"
+  ended = changeover([64500], mine, two_loose).plan.authorizations
+  closed = ended + written.authorizations("AS0 10.0.0.0/16")
+  seen = written.routes("{mine}, AS64666 10.0.0.0/16, AS64510 10.0.9.0/24")
+  expect roa.verdicts(ended, seen) == [:valid, :not_found, :not_found]
+  expect roa.verdicts(closed, seen) == [:valid, :invalid, :invalid]
 }
 
 port Router {
