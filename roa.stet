@@ -296,6 +296,10 @@ pub fn changeover<E>(
   claim if succeeds { result.ends_at_plan(published) }
   claim if succeeds { result.warns_exactly(published, seen) }
   claim if succeeds { result.warns_of_every_drop(published, seen) }
+  claim if succeeds {
+    result.opens_exactly(published) and result.hides_no_opening(published)
+  }
+
   claim if succeeds { result.is_in_order() }
 
   claim fails == (origins.has(0) or look_up_one failed _)
@@ -345,6 +349,10 @@ pub fn changeover_with_step_size<E>(
   claim if succeeds { result.ends_at_plan(published) }
   claim if succeeds { result.warns_exactly(published, seen) }
   claim if succeeds { result.warns_of_every_drop(published, seen) }
+  claim if succeeds {
+    result.opens_exactly(published) and result.hides_no_opening(published)
+  }
+
   claim if succeeds { result.is_in_order() }
 
   claim fails == (origins.has(0) or step_size < 1 or look_up_one failed _)
@@ -380,6 +388,8 @@ fn changeover_for(
   claim result.ends_at_plan(published)
   claim result.warns_exactly(published, seen)
   claim result.warns_of_every_drop(published, seen)
+  claim result.opens_exactly(published)
+  claim result.hides_no_opening(published)
   claim result.is_in_order()
 
   // The changes don't depend on the step size.
@@ -562,10 +572,30 @@ pub spec fn Changeover.warns_of_every_drop(
   }
 }
 
+pub spec fn Changeover.opens_exactly(self, published: [Authorization]) -> Bool {
+  all = joined(@steps)
+  every block: Prefix {
+    @opened.has(block)
+      == ((any roa in published { roa.prefix == block and all.has(:withdraw(roa)) })
+        and not any roa in applied(published, all) { roa.prefix.covers(block) })
+  }
+}
+
+// Every route that goes from invalid to not found, seen or not, is inside an opened prefix.
+pub spec fn Changeover.hides_no_opening(self, published: [Authorization]) -> Bool {
+  every route: Announcement {
+    if verdict_under(published, route) == :invalid
+        and verdict_under(applied(published, joined(@steps)), route) == :not_found {
+      any block in @opened { block.covers(route.prefix) }
+    }
+  }
+}
+
 // Every list is sorted, and has no repeats.
 pub spec fn Changeover.is_in_order(self) -> Bool {
   @plan.is_in_order()
     and changes.are_in_order(joined(@steps))
     and changes.are_by_origin(@left_alone)
     and warnings.are_in_order(@warnings)
+    and prefix.are_in_order(@opened)
 }

@@ -39,6 +39,13 @@ pub spec fn precedes(a: Prefix, b: Prefix) -> Bool {
   a.length < b.length
 }
 
+// Nothing precedes itself, so a list that's in this order has no repeats.
+pub spec fn are_in_order(blocks: [Prefix]) -> Bool {
+  every j in 0..blocks.size {
+    every i in 0..j { precedes(blocks[i], blocks[j]) }
+  }
+}
+
 spec fn is_lower(a: U128, b: U128) -> Bool {
   a.high < b.high or (a.high == b.high and a.low < b.low)
 }

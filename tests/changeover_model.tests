@@ -124,6 +124,12 @@ fn check(
   left_alone = now.difference(planned).keys().sorted_by(one => (one.origin, one.name, one.max_size))
   expect found.left_alone == left_alone.map(one => real_roa(root, one))
 
+  opened = names.filter(name => {
+    withdrawn.any(one => one.name == name) and not now.any(one => name.starts_with(one.name))
+  })
+
+  expect found.opened == opened.sorted().map(name => model.prefix_at(root, name))
+
   warned = Set.of(seen)
     .filter(route => not mine.has(route) and verdict(first, route) != verdict(now, route))
     .keys()
