@@ -20,13 +20,14 @@
 11. The steps end with just the plan and what's left alone published. Nothing is withdrawn that I
     don't wholly hold, or whose origin I didn't list.
 12. I'm warned of every seen route that isn't mine and ends with another verdict, and of no other.
-13. A seen route never changes the plan or the steps, since it may be a hijack.
+13. A seen route never changes the plan, the steps or what's opened, since it may be a hijack.
 14. Whatever the step size, the steps have the same changes in the same order as with none, and each
     comes once.
-15. The step size never changes the plan, what's left alone or the warnings.
+15. The step size never changes the plan, what's left alone, the warnings or what's opened.
 16. An announcement of mine that's valid at the start stays valid, whichever of a step's changes a
     validator has yet to see.
 17. No warned route is ever worse off, after any change, than its warning says.
+18. Every route that goes from invalid to not found is inside a prefix that's listed as opened.
 
 ## Other rules
 - Authorizations may overlap where that makes the set smaller, as `10.0.0.0/22-23` and
@@ -59,3 +60,7 @@
   uncovered announcements are, and include a route whose verdict gets better.
 - A warning's worst verdict is the worst that its route has from the start to the end, both included.
   The changes are taken one at a time in their order, whatever the step size.
+- The opened prefixes are the withdrawn authorizations' prefixes that no single authorization's
+  prefix covers at the end, counting those left alone. So one is listed even if smaller
+  authorizations fill it. Each comes once, even inside another. IPv4 comes before IPv6, and then they
+  go by address and length.

@@ -122,6 +122,7 @@ fn main() {
   mine = [Prefix.parse("10.0.0.0/16"), Prefix.parse("10.0.1.0/24")]
   published = [
     Authorization.parse("AS64500 10.0.0.0/16-24"),
+    Authorization.parse("AS64500 10.2.0.0/16"),
     Authorization.parse("AS64510 10.5.0.0/16"),
   ]
 
@@ -132,6 +133,7 @@ fn main() {
     Console.print("  at worst it's {warning.worst}")
   }
 
+  for block in found.opened { Console.print("opened: {block}") }
   for authorization in found.left_alone { Console.print("left alone: {authorization}") }
   for at, step in found.steps {
     for change in step { Console.print("step {at + 1}: {change}") }
@@ -142,16 +144,23 @@ fn main() {
 ```text
 AS64500 10.0.2.0/24 goes from valid to invalid
   at worst it's invalid
+opened: 10.2.0.0/16
 left alone: AS64510 10.5.0.0/16-16
 step 1: add AS64500 10.0.1.0/24-24
 step 2: add AS64500 10.0.0.0/16-16
 step 3: withdraw AS64500 10.0.0.0/16-24
+step 4: withdraw AS64500 10.2.0.0/16-16
 ```
 
 **Read the warnings first.** The steps protect your announcements, which are all that the lookup
 lists. A seen route may be a hijack, so it never changes the plan or the steps. If the plan cuts off
 a customer, you only get a warning. Go by its `worst`, since a route that goes from valid to not found
 may be invalid, and so dropped, between two withdrawals.
+
+**Then read `opened`.** Each of those prefixes loses an authorization and ends with none that covers
+it, so a hijack of it from any origin is not found, and routers accept it. To close one, publish an
+AS0 authorization for it after the last step, such as `AS0 10.2.0.0/16`. That also cuts off any route
+there that has no authorization, such as a customer's. Later changeovers leave it alone.
 
 Submit each step's changes together, and wait for validators to have them before the next. A step
 ends as soon as none of your announcements has a worse verdict than it had before the first, so most
@@ -172,6 +181,7 @@ prefix. So to retire an origin, list it with no routes. The others are left alon
 | `found.steps` | Each is a list of `Change`s, which are `:add(authorization)` or `:withdraw(authorization)`. |
 | `found.left_alone` | What's published, and is neither in the plan nor withdrawn. It's sorted as the plan is, and then by maximum length. |
 | `found.warnings` | Each seen `route` that isn't yours and ends with another verdict, with the verdicts `before` and `after`. `worst` is the worst that it has from the start to the end, both included, with the changes made one at a time whatever the step size. They're sorted as `uncovered` is. |
+| `found.opened` | The withdrawn authorizations' prefixes that no single authorization's prefix covers at the end, counting those left alone. Each comes once, even inside another. IPv4 comes before IPv6, and then they go by address and length. |
 
 For a million routes against a million authorizations, `verdicts` takes 1 to 2 seconds. With a
 million announcements too, `changeover` takes about 6 seconds, or 13 if every route is inside a
@@ -180,8 +190,8 @@ hundred nested authorizations, and under 1 GB.
 ### Choosing how many changes go in a step
 To wait for validators less often, call `changeover_with_step_size`. Each step has that many
 changes. The last step of additions has what's left of them, and the withdrawals start a new step and
-count from there. The changes and their order, the plan, what's left alone and the warnings are the
-same as with no size, and it takes about as long.
+count from there. The changes and their order, the plan, what's left alone, the warnings and what's
+opened are the same as with no size, and it takes about as long.
 
 ```stet
 import net/roa { Origin, Prefix }
@@ -248,17 +258,20 @@ Of `changeover`, for any published authorizations and seen routes too:
   never has a worse one.
 - If a seen route that isn't yours is accepted at the start and dropped after any change, it has a
   warning whose `worst` is invalid.
-- The changes, what's left alone and the warnings are in the orders given above, with no repeats.
-- A seen route never changes the plan or the steps. This is proved from the point where the lookups
-  are done.
+- `opened` has just the withdrawn authorizations' prefixes that no single authorization's prefix
+  covers at the end. Every route that goes from invalid to not found, seen or not, is inside one.
+- The changes, what's left alone, the warnings and what's opened are in the orders given above, with
+  no repeats.
+- A seen route never changes the plan, the steps or what's opened. This is proved from the point
+  where the lookups are done.
 
 Of `changeover_with_step_size`, for any size:
 - It keeps all of `changeover`'s rules, except that steps needn't be as small as possible.
 - Only the last step of additions and the last of withdrawals can have fewer changes than the size.
   Once a step has that many, it ends as soon as none of your announcements is worse off. That can be
   far past the size.
-- The size never changes the plan, what's left alone, the warnings, or the changes and their order.
-  This too is proved from the point where the lookups are done.
+- The size never changes the plan, what's left alone, the warnings, what's opened, or the changes and
+  their order. This too is proved from the point where the lookups are done.
 - If the size is below 1 and 0 isn't among the origins, it fails with a `BadStepSize` that holds the
   size, and looks up nothing.
 

@@ -41,11 +41,9 @@ pub spec fn Index.has(self, block: Prefix) -> Bool {
   any entry in @entries { entry.block == block }
 }
 
-fn sorted(blocks: Set<Prefix>) -> List<Prefix> {
+pub fn sorted(blocks: Set<Prefix>) -> List<Prefix> {
   claim every block: Prefix { result.has(block) == blocks.has(block) }
-  claim every j in 0..result.size {
-    every i in 0..j { precedes(result[i], result[j]) }
-  }
+  claim prefix.are_in_order(result)
 
   blocks.keys().sorted_by(sort_key)
 }

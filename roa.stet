@@ -8,7 +8,7 @@ must be proved
 must only panic explicitly
 must terminate
 
-part proofs/changeover, proofs/worst
+part proofs/changeover, proofs/warnings
 
 import ./changes { Difference, applied }
 import ./cover { smallest_cover }
@@ -416,7 +416,7 @@ fn changeover_for(
     steps: steps.cut(additions, withdrawals, exposed, step_size),
     left_alone,
     warnings: warnings.find(Set.of(seen).difference(announced), before, after, withdrawals),
-    opened: [],
+    opened: warnings.find_opened(withdrawals, after),
   }
 
   spec all = changes.in_sequence(additions, withdrawals)
@@ -441,6 +441,7 @@ fn changeover_for(
   }
 
   proof warnings_are_complete(made, published, seen, additions, withdrawals)
+  proof openings_are_complete(made, published, additions, withdrawals)
   made
 }
 

@@ -2,7 +2,7 @@
 
 import ./index { Index }
 import ./prefix { Length, Prefix }
-import ./routes { Announcement, Authorization }
+import ./routes { Announcement, Authorization, Origin }
 import ./sets { set_of }
 
 // These are in order from best to worst.
@@ -64,6 +64,15 @@ pub fn Validator.verdict(self, route: Announcement) -> Verdict {
   })
 
   if is_admitted { :valid } else { :invalid }
+}
+
+// Returns whether one authorization's prefix covers all of the block.
+pub fn Validator.covers(self, block: Prefix) -> Bool {
+  claim every origin: Origin {
+    result == (@expected(Announcement { origin, prefix: block }) != :not_found)
+  }
+
+  not @blocks.covering(block).is_empty()
 }
 
 pub fn Validator.not_found_among(self, announced: Set<Announcement>) -> List<Announcement> {

@@ -1,4 +1,4 @@
-// The routes whose verdicts a changeover changes.
+// What a changeover exposes: the routes whose verdicts it changes, and the prefixes that it opens.
 
 import ./index { Index }
 import ./prefix { Prefix }
@@ -134,4 +134,27 @@ pub spec fn are_in_order(listed: [Warning]) -> Bool {
   every j in 0..listed.size {
     every i in 0..j { routes.comes_before(listed[i].route, listed[j].route) }
   }
+}
+
+// The withdrawn prefixes that are left with no authorization over them.
+pub fn find_opened(withdrawals: [Authorization], last: Validator) -> List<Prefix> {
+  claim every block: Prefix {
+    result.has(block) == any roa in withdrawals {
+      roa.prefix == block and last.expected(roa.top()) == :not_found
+    }
+  }
+
+  claim prefix.are_in_order(result)
+
+  bare = withdrawals.filter(roa => not last.covers(roa.prefix))
+  prove every roa: Authorization {
+    bare.has(roa) == (withdrawals.has(roa) and last.expected(roa.top()) == :not_found)
+  }
+
+  blocks = bare.map(roa => roa.prefix)
+  prove every block: Prefix {
+    blocks.has(block) == any roa in bare { roa.prefix == block }
+  }
+
+  index.sorted(set_of(blocks))
 }

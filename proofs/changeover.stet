@@ -304,7 +304,7 @@ proof fn additions_lead(
   }
 }
 
-// Once the lookups are done, a seen route never changes the plan or the steps.
+// Once the lookups are done, a seen route never changes the plan, the steps or what's opened.
 pub proof fn seen_routes_only_warn(
   holdings: [Prefix],
   origins: [Origin],
@@ -318,6 +318,7 @@ pub proof fn seen_routes_only_warn(
   spec watched = changeover_for(holdings, origins, announced, published, seen, step_size)
   spec blind = changeover_for(holdings, origins, announced, published, [], step_size)
   claim watched.plan == blind.plan and watched.steps == blind.steps
+  claim watched.opened == blind.opened
 }
 
 // Once the lookups are done, the step size only decides where the steps end. `changeover` gives 1.
@@ -336,4 +337,5 @@ pub proof fn step_size_only_groups(
   claim joined(sized.steps) == joined(plain.steps)
   claim sized.plan == plain.plan
   claim sized.left_alone == plain.left_alone and sized.warnings == plain.warnings
+  claim sized.opened == plain.opened
 }

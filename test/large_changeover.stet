@@ -36,14 +36,14 @@ fn loose(route: Announcement) -> Authorization {
 }
 
 // Returns how many of `seen` are invalid at first, and how many steps, authorizations left alone,
-// warnings and warnings of a dropped route there are.
+// warnings, warnings of a dropped route and opened prefixes there are.
 fn run(
   name: Str,
   mine: [Announcement],
   published: [Authorization],
   seen: [Announcement],
   retired: [Origin] = [],
-) -> [Int; 5] {
+) -> [Int; 6] {
   holdings = [block(:v4, u128.zero, 0), block(:v6, u128.zero, 0)]
   table = mine.group_by(route => route.origin)
   start = Clock.monotonic()
@@ -60,14 +60,21 @@ fn run(
   Console.print("{name}: verdicts {middle - start}, changeover {Clock.monotonic() - middle}")
   invalid_count = verdicts.count(verdict => verdict == :invalid)
   dropped_count = found.warnings.count(warning => warning.worst == :invalid)
-  [invalid_count, found.steps.size, found.left_alone.size, found.warnings.size, dropped_count]
+  [
+    invalid_count,
+    found.steps.size,
+    found.left_alone.size,
+    found.warnings.size,
+    dropped_count,
+    found.opened.size,
+  ]
 }
 
 // Each loose authorization is replaced, which cuts off a more specific route.
 fn tightens_a_whole_table() -> Bool {
   mine = routes(at => 1 + at % 50_000, scattered_v4)
   seen = routes(at => 1 + at % 50_000, at => block(:v4, scattered_v4(at).address, 25))
-  run("a whole table", mine, mine.map(loose), seen) == [0, 2 * million, 0, million, million]
+  run("a whole table", mine, mine.map(loose), seen) == [0, 2 * million, 0, million, million, 0]
 }
 
 // Every origin announces the same block, so they all go up in one step.
@@ -75,7 +82,7 @@ fn shares_one_block() -> Bool {
   mine = routes(at => 1 + at, _ => scattered_v4(0))
   others = routes(at => 1 + million + at, _ => scattered_v4(1))
   seen = routes(_ => 0, at => scattered_v4(at))
-  run("one block", mine, others.map(loose), seen) == [1, 1, million, 1, 1]
+  run("one block", mine, others.map(loose), seen) == [1, 1, million, 1, 1, 0]
 }
 
 // These 97 blocks all cover each of the scattered IPv6 addresses.
@@ -89,13 +96,13 @@ fn moves_inside_a_nest() -> Bool {
   seen = routes(at => 3 + at, scattered_v6)
   published = (nest() + seen).map(loose)
   run("a move in a nest", mine, published, seen)
-    == [0, 2 * million + 193, 1, million - 1, million - 1]
+    == [0, 2 * million + 193, 1, million - 1, million - 1, 0]
 }
 
 // Every announcement starts as not found, so each has to be followed through the additions.
 fn starts_a_nest() -> Bool {
   mine = nest() + routes(at => 2 + at, scattered_v6)
-  run("a new nest", mine, [], []) == [0, million + 97, 0, 0, 0]
+  run("a new nest", mine, [], []) == [0, million + 97, 0, 0, 0, 0]
 }
 
 // Everything is withdrawn, so each route has to be followed through the withdrawals. The outermost
@@ -104,7 +111,7 @@ fn retires_a_nest() -> Bool {
   seen = routes(at => 1 + at % 2, scattered_v6)
   published = (nest() + seen).map(loose)
   run("a retired nest", [], published, seen, retired: [1, 2])
-    == [0, million + 97, 0, million, million / 2]
+    == [0, million + 97, 0, million, million / 2, million + 97]
 }
 
 // A million loose authorizations are replaced, fifty changes at a time.

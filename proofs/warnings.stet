@@ -1,4 +1,5 @@
-// Why a warning's worst verdict follows from its first and last, and from one withdrawal.
+// Why a warning's worst verdict follows from its first and last, and from one withdrawal,
+// and why the opened prefixes have every route that stops being invalid for want of a cover.
 
 part of roa
 
@@ -210,5 +211,48 @@ proof fn warnings_are_complete(
     before = verdict_under(published, route)
     after = verdict_under(applied(published, all), route)
     prove made.warnings.has(Warning { route, before, after, worst: :invalid })
+  }
+}
+
+proof fn openings_are_complete(
+  made: Changeover,
+  published: [Authorization],
+  additions: [Authorization],
+  withdrawals: [Authorization],
+) {
+  spec all = changes.in_sequence(additions, withdrawals)
+  spec last = applied(published, all)
+
+  require lead_to_plan(made.plan, published, additions, withdrawals), joined(made.steps) == all
+  require every block: Prefix {
+    made.opened.has(block) == any roa in withdrawals {
+      roa.prefix == block and verdict_under(last, roa.top()) == :not_found
+    }
+  }
+
+  claim made.opens_exactly(published)
+  claim made.hides_no_opening(published)
+
+  sequence_has(additions, withdrawals)
+  published_after(published, additions, withdrawals, all.size)
+  prove all[..all.size] == all
+  prove every roa in published { last.has(roa) or withdrawals.has(roa) }
+  prove every roa in withdrawals {
+    (verdict_under(last, roa.top()) == :not_found)
+      == not any other in last { other.prefix.covers(roa.prefix) }
+  }
+
+  prove every roa in published {
+    every route: Announcement {
+      if roa.prefix.covers(route.prefix) and verdict_under(last, route) == :not_found {
+        made.opened.has(roa.prefix)
+      }
+    }
+  } by {
+    prove every other in last { not other.prefix.covers(roa.prefix) } by {
+      if other.prefix.covers(roa.prefix) {
+        prefix.covering_is_transitive(other.prefix, roa.prefix, route.prefix)
+      }
+    }
   }
 }
