@@ -25,3 +25,48 @@ fn main() {
 }
 END
 stet prove
+
+echo "A module that forbids panics can minimize and change over, with nothing added."
+cat > src/planning.stet <<'END'
+must not panic
+
+import net/roa { Authorization, Origin, Prefix }
+
+pub fn count_all(
+  holdings: [Prefix],
+  origins: [Origin],
+  table: Map<Origin, List<Prefix>>,
+  published: [Authorization],
+  size: Int,
+) -> [Int; 3] {
+  plan = roa.minimize(holdings, origins, origin => table.get(origin) else [])
+  seen = plan.uncovered
+  found = roa.changeover(holdings, origins, origin => table.get(origin) else [], published, seen)
+  sized = roa.changeover_with_step_size(
+    holdings,
+    origins,
+    origin => table.get(origin) else [],
+    published,
+    seen,
+    size,
+  )
+
+  [plan.authorizations.size, found.steps.size, sized.steps.size]
+}
+END
+
+cat > src/main.stet <<'END'
+import net/roa { Authorization, Origin, Prefix }
+import ./planning
+
+fn main() {
+  published = [Authorization.parse("AS1 10.0.0.0/8-9")]
+  blocks = [published[0].prefix]
+  var table = Map<Origin, List<Prefix>>()
+  table[1] = blocks
+  Console.print("{planning.count_all(blocks, [1, 2], table, published, 2)}")
+}
+END
+
+# This fails if it leaves a guard that a release would reject.
+stet prove
