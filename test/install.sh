@@ -26,7 +26,7 @@ fn main() {
 END
 stet prove
 
-echo "A module that forbids panics can minimize and change over, with nothing added."
+echo "A module that forbids panics can use the package, with nothing added."
 cat > src/planning.stet <<'END'
 must not panic
 
@@ -55,9 +55,28 @@ pub fn count_all(
 }
 END
 
+cat > src/reading.stet <<'END'
+must not panic
+
+import json { Json }
+import net/roa { Announcement, Authorization, Prefix }
+
+data Export is Json { prefix: Prefix }
+
+pub fn describe(text: Str) -> Text {
+  block = json.decode<Export>(text).prefix catch _ { Prefix.parse(text) }
+  published = [Authorization.parse(text)]
+  route = Announcement { origin: 1, prefix: Prefix.new(:v4, block.address, 8) else block }
+  verdicts = roa.verdicts(published, [route])
+  exported = json.encode(Export { prefix: block })
+  "{exported} {block.net()} {block.covers(route.prefix)} {published[0].admits(route)} {verdicts}"
+}
+END
+
 cat > src/main.stet <<'END'
 import net/roa { Authorization, Origin, Prefix }
 import ./planning
+import ./reading
 
 fn main() {
   published = [Authorization.parse("AS1 10.0.0.0/8-9")]
@@ -65,6 +84,7 @@ fn main() {
   var table = Map<Origin, List<Prefix>>()
   table[1] = blocks
   Console.print("{planning.count_all(blocks, [1, 2], table, published, 2)}")
+  Console.print(reading.describe("10.0.0.0/8"))
 }
 END
 
