@@ -65,6 +65,10 @@ routers first, put their answers in a Map, and call
 `roa.minimize(holdings, table.keys(), origin => table[origin])`.
 [demo/main.stet](demo/main.stet) is another program to start from.
 
+A module that says `must not panic` has nothing to add, but its own lookup mustn't panic either. So
+there write `origin => table.get(origin) else []`, since `table[origin]` panics for an origin that
+isn't in the table.
+
 | Name | What it is |
 |-|-|
 | `minimize(holdings, origins, announced_by)` | Returns a `Plan`, or fails with `ZeroOrigin` or the lookup's own failure. The inputs may be in any order, and may repeat or overlap. |
@@ -335,7 +339,8 @@ whatever the step size. The laws that join several functions are in [proved.stet
   `ZeroOrigin`'s, of a `BadStepSize`'s and of a verdict.
 - That std's JSON gives a prefix's string to that reader and refuses any other value, and that it
   writes a prefix as it prints.
-- That `stet add` accepts the package, and `stet prove` a program that uses it.
+- That `stet add` accepts the package, and `stet prove` a program that uses it, even in a module that
+  forbids panics.
 - That the examples above print what's shown, and that a lookup doesn't compile if it writes a file,
   uses the network or runs a program.
 - That a plan for 1.5 million announcements finishes, as do verdicts and changeovers for a million

@@ -14,8 +14,9 @@ import ./routes { Announcement, Authorization, admit_exactly }
 type Reaches = Map<Announcement, Length>
 
 pub fn smallest_cover(announced: Set<Announcement>) -> List<Authorization> {
-  proved require routes.can_be_admitted(announced)
-  claim admit_exactly(result, announced)
+  // This condition isn't a `proved require`, since a program that forbids panics would then be
+  // refused for this function's guards.
+  claim if routes.can_be_admitted(announced) { admit_exactly(result, announced) }
   claim every roa in result { announced.has(roa.top()) }
   claim routes.roas_are_in_order(result)
   claim every rival: List<Authorization> {
@@ -23,7 +24,7 @@ pub fn smallest_cover(announced: Set<Announcement>) -> List<Authorization> {
   }
 
   reaches = find_reaches(announced)
-  tops = routes.sorted(find_tops(announced, reaches))
+  tops = routes.sorted(find_tops(reaches))
   var roas = List<Authorization>()
   for at, top in tops {
     invariant are_made_from(announced, tops[..at], roas)
@@ -31,7 +32,10 @@ pub fn smallest_cover(announced: Set<Announcement>) -> List<Authorization> {
     roas.push(Authorization { origin: top.origin, prefix: top.prefix, max_length: reaches[top] })
   }
 
-  proof tops_admit_exactly(announced, tops, roas)
+  prove if routes.can_be_admitted(announced) { admit_exactly(roas, announced) } by {
+    tops_admit_exactly(announced, tops, roas)
+  }
+
   prove every rival: List<Authorization> {
     if admit_exactly(rival, announced) { tops.size <= rival.size }
   } by {
@@ -70,13 +74,28 @@ fn reach_of_halves(reaches: Reaches, route: Announcement) -> Length? {
 }
 
 // The announcements that aren't within their parent's reach, or that reach further than it.
-fn find_tops(announced: Set<Announcement>, reaches: Reaches) -> Set<Announcement> {
-  proved require are_reaches(announced, reaches)
-  claim every route: Announcement { result.has(route) == is_top(announced, route) }
+fn find_tops(reaches: Reaches) -> Set<Announcement> {
+  claim every announced: Set<Announcement> {
+    if are_reaches(announced, reaches) {
+      every route: Announcement { result.has(route) == is_top(announced, route) }
+    }
+  }
 
-  announced.filter(route => {
-    parent = route.parent() else return true
-    parent_reach = reaches.get(parent) else return true
-    parent_reach < reaches[route]
-  })
+  var tops = Set<Announcement>()
+  for route, length in reaches {
+    invariant every other: Announcement {
+      tops.has(other)
+        == (not _rest.has(other)
+          and reaches.get(other) is some(reached)
+          and not is_within_parent(reaches, other, reached))
+    }
+
+    if not is_within_parent(reaches, route, length) { tops.add(route) }
+  }
+
+  tops
+}
+
+fn is_within_parent(reaches: Reaches, route: Announcement, length: Length) -> Bool {
+  route.parent() is some(parent) and reaches.get(parent) is some(reached) and reached >= length
 }

@@ -191,8 +191,22 @@ proof fn steps_are_safe_and_small(
   prove every n in 0..made.steps.size {
     made.plan.is_spared(published, joined(made.steps[..n + 1]))
   } by {
-    start_of_joined(made.steps, n, made.steps[n].size)
+    spared_at_end_of_step(made, published, n)
   }
+}
+
+// This is a lemma of its own to keep the search short, so keep it if `--prune` takes it out.
+proof fn spared_at_end_of_step(made: Changeover, published: [Authorization], n: Int) {
+  require 0 <= n < made.steps.size
+
+  spec whole = joined(made.steps[..n]) + made.steps[n][..made.steps[n].size]
+
+  require made.plan.is_spared(published, whole)
+
+  claim made.plan.is_spared(published, joined(made.steps[..n + 1]))
+
+  start_of_joined(made.steps, n, made.steps[n].size)
+  prove whole == joined(made.steps[..n + 1])
 }
 
 proof fn stays_published(published: [Authorization], done: [Change], roa: Authorization) {

@@ -1,7 +1,7 @@
 #!/bin/sh
 # Adds the package to a new project, as README.md says to. `stet add` proves some claims for an
 # arbitrary lookup, so it can fail even though `stet prove` passes here. So can the proof of a
-# program that uses the package, which has to prove the package's guards again.
+# program that uses the package, above all if it forbids panics.
 set -eu
 
 package=$(pwd)
