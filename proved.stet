@@ -117,18 +117,46 @@ pub fn changeover_from_table(
   spec last = applied(published, joined(made.steps))
   prove every roa in made.plan.authorizations { made.plan.admits(roa.top()) }
   prove every roa in made.plan.authorizations { table.has(roa.origin) }
+  prove every roa in made.plan.authorizations { is_held(holdings, roa.prefix) }
+  prove every roa in published {
+    if not table.has(roa.origin) or not is_held(holdings, roa.prefix) { made.left_alone.has(roa) }
+  }
+
+  prove every roa in made.left_alone { last.has(roa) }
   prove every route in seen {
     if not is_in(table, route) and is_dropped(last, route) and not is_dropped(published, route) {
-      made.warnings.has(Warning {
-        route,
-        before: verdict_under(published, route),
-        after: :invalid,
-        worst: :invalid,
-      })
+      any warning in made.warnings { warning.route == route and warning.after == :invalid }
     }
+  } by {
+    cut_off_route_is_warned(made, published, seen, route)
   }
 
   made
+}
+
+proof fn cut_off_route_is_warned(
+  made: Changeover,
+  published: [Authorization],
+  seen: [Announcement],
+  route: Announcement,
+) {
+  require made.warns_exactly(published, seen), seen.has(route)
+
+  spec all = joined(made.steps)
+  claim if not made.plan.lists(route)
+      and is_dropped(applied(published, all), route)
+      and not is_dropped(published, route) {
+    any warning in made.warnings { warning.route == route and warning.after == :invalid }
+  }
+
+  before = verdict_under(published, route)
+  if not made.plan.lists(route)
+      and before != :invalid
+      and is_dropped(applied(published, all), route) {
+    prove verdict_under(applied(published, all[..all.size]), route) == :invalid
+    prove roa.is_worst(:invalid, published, all, route)
+    prove made.warnings.has(Warning { route, before, after: :invalid, worst: :invalid })
+  }
 }
 
 // No step size takes a live route offline, or causes a panic.

@@ -191,22 +191,32 @@ proof fn steps_are_safe_and_small(
   prove every n in 0..made.steps.size {
     made.plan.is_spared(published, joined(made.steps[..n + 1]))
   } by {
-    spared_at_end_of_step(made, published, n)
+    spared_at_end_of_step(made, held, published, additions, withdrawals, exposed, step_size, n)
   }
 }
 
-// This is a lemma of its own to keep the search short, so keep it if `--prune` takes it out.
-proof fn spared_at_end_of_step(made: Changeover, published: [Authorization], n: Int) {
-  require 0 <= n < made.steps.size
-
-  spec whole = joined(made.steps[..n]) + made.steps[n][..made.steps[n].size]
-
-  require made.plan.is_spared(published, whole)
-
+proof fn spared_at_end_of_step(
+  made: Changeover,
+  held: [Prefix],
+  published: [Authorization],
+  additions: [Authorization],
+  withdrawals: [Authorization],
+  exposed: [Announcement],
+  step_size: Int,
+  n: Int,
+) {
+  require is_setting(made.plan, held, published, additions, withdrawals, exposed)
+  require joined(made.steps) == changes.in_sequence(additions, withdrawals)
+  require steps.end_when_spared(made.steps, additions, exposed, step_size)
+  require 0 <= n < made.steps.size, made.steps[n].size > 0
   claim made.plan.is_spared(published, joined(made.steps[..n + 1]))
 
+  // These steps keep the search short.
+  count = joined(made.steps[..n]).size + made.steps[n].size
   start_of_joined(made.steps, n, made.steps[n].size)
-  prove whole == joined(made.steps[..n + 1])
+  prove steps.spare(additions[..min(count, additions.size)], exposed)
+  prove joined(made.steps[..n + 1]) == changes.in_sequence(additions, withdrawals)[..count]
+  spared_just_when(made.plan, held, published, additions, withdrawals, exposed, count)
 }
 
 proof fn stays_published(published: [Authorization], done: [Change], roa: Authorization) {
