@@ -122,7 +122,6 @@ pub fn changeover_from_table(
     if not table.has(roa.origin) or not is_held(holdings, roa.prefix) { made.left_alone.has(roa) }
   }
 
-  prove every roa in made.left_alone { last.has(roa) }
   prove every route in seen {
     if not is_in(table, route) and is_dropped(last, route) and not is_dropped(published, route) {
       any warning in made.warnings { warning.route == route and warning.after == :invalid }

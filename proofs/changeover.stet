@@ -211,11 +211,8 @@ proof fn spared_at_end_of_step(
   require 0 <= n < made.steps.size, made.steps[n].size > 0
   claim made.plan.is_spared(published, joined(made.steps[..n + 1]))
 
-  // These steps keep the search short.
   count = joined(made.steps[..n]).size + made.steps[n].size
   start_of_joined(made.steps, n, made.steps[n].size)
-  prove steps.spare(additions[..min(count, additions.size)], exposed)
-  prove joined(made.steps[..n + 1]) == changes.in_sequence(additions, withdrawals)[..count]
   spared_just_when(made.plan, held, published, additions, withdrawals, exposed, count)
 }
 
@@ -320,10 +317,8 @@ proof fn additions_lead(
   sequence_has(additions, withdrawals)
   prove joined(all)[before.size] == all[n][0]
   if steps.only_adds(all[n]) {
-    prove before.size < additions.size
     prove steps.only_adds(before)
   } else {
-    prove before.size >= additions.size
     prove every at in 0..additions.size { before[at] == :add(additions[at]) }
   }
 }

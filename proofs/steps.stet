@@ -23,10 +23,6 @@ spec fn end_when_settled(steps: [List<Change>], waits_for: [Int], step_size: Int
 proof fn none_runs_on(steps: [List<Change>], waits_for: [Int], step_size: Int) {
   require end_when_settled(steps, waits_for, step_size), every awaited in waits_for { awaited == 0 }
   claim every step in steps { step.size <= max(step_size, 1) }
-
-  prove every n in 0..steps.size { steps[n].size <= max(step_size, 1) } by {
-    prove are_settled(waits_for, joined(steps[..n]).size + max(step_size, 1))
-  }
 }
 
 // Once all the additions are made the routes are spared, so a later step may end anywhere.
@@ -43,11 +39,7 @@ proof fn withdrawals_end_when_spared(
   claim end_when_spared(adding + withdrawing, additions, exposed, step_size)
 
   spec all = adding + withdrawing
-  prove additions[..additions.size] == additions
-  prove every n in 0..adding.size { all[..n] == adding[..n] and all[n] == adding[n] }
-  prove every n in adding.size..all.size { joined(all[..n]).size >= additions.size } by {
-    prove all[..n] == adding + withdrawing[..n - adding.size]
-  }
+  prove every n in adding.size..all.size { joined(all[..n]).size >= additions.size }
 }
 
 spec fn are_positions(

@@ -104,9 +104,6 @@ proof fn last_cover_decides(withdrawals: [Authorization], start: Int, route: Ann
   claim if start == warnings.last_cover(withdrawals, route) {
     is_invalid == warnings.is_stranded(withdrawals, route)
   }
-
-  at = warnings.last_cover(withdrawals, route)
-  if at >= start { prove withdrawals[start..][at - start] == withdrawals[at] }
 }
 
 proof fn finds_the_worst(
@@ -152,17 +149,6 @@ proof fn finds_the_worst(
   }
 }
 
-proof fn only_one_worst(
-  a: Verdict,
-  b: Verdict,
-  published: [Authorization],
-  all: [Change],
-  route: Announcement,
-) {
-  require is_worst(a, published, all, route)
-  claim is_worst(b, published, all, route) == (a == b)
-}
-
 proof fn warnings_are_complete(
   made: Changeover,
   published: [Authorization],
@@ -193,8 +179,6 @@ proof fn warnings_are_complete(
     }
   } by {
     finds_the_worst(made.plan, published, additions, withdrawals, warning.route)
-    worst = worst_for(published, additions, withdrawals, warning.route)
-    only_one_worst(worst, warning.worst, published, all, warning.route)
   }
 
   prove every route in seen {
@@ -207,7 +191,6 @@ proof fn warnings_are_complete(
     }
   } by {
     finds_the_worst(made.plan, published, additions, withdrawals, route)
-    prove worst_for(published, additions, withdrawals, route) == :invalid
     before = verdict_under(published, route)
     after = verdict_under(applied(published, all), route)
     prove made.warnings.has(Warning { route, before, after, worst: :invalid })
