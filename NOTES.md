@@ -1,5 +1,12 @@
 # Notes
 
+## Open question
+**Does a pattern that names every field count as only reading?** The ticket says that a program that
+only reads today's answers needs no edit, and also that a warning and a changeover give more. Those
+are new fields, `worst` and `opened`. Reading fields by name works as before, but Stet refuses a
+pattern such as `Warning { route, before, after }` until it ends in `..`, and a whole record prints
+with its new field. Keeping those as they were would mean separate calls in place of the fields.
+
 ## Rules that must always hold
 1. Everything that I announce inside my holdings is covered by an authorization for its origin.
    Holdings that fill a block between them hold it.
@@ -58,9 +65,9 @@
   before any lookup.
 - What's left alone is sorted as the plan is, and then by maximum length. Warnings are sorted as
   uncovered announcements are, and include a route whose verdict gets better.
-- A warning's worst verdict is the worst that its route has from the start to the end, both included.
-  The changes are taken one at a time in their order, whatever the step size.
+- A warning's worst verdict is the worst that its route has from the start to the end, both
+  included. The changes are taken one at a time in their order, whatever the step size.
 - The opened prefixes are the withdrawn authorizations' prefixes that no single authorization's
   prefix covers at the end, counting those left alone. So one is listed even if smaller
-  authorizations fill it. Each comes once, even inside another. IPv4 comes before IPv6, and then they
-  go by address and length.
+  authorizations fill it. Each comes once, even inside another. IPv4 comes before IPv6, and then
+  they go by address and length.

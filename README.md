@@ -67,7 +67,8 @@ routers first, put their answers in a Map, and call
 
 A module that says `must not panic` has nothing to add, but its own lookup mustn't panic either. So
 there write `origin => table.get(origin) else []`, since `table[origin]` panics for an origin that
-isn't in the table.
+isn't in the table. A changeover retires an origin that has no routes, so if a missing one would be
+a mistake, write `else fail` with a failure of your own.
 
 | Name | What it is |
 |-|-|
@@ -158,19 +159,19 @@ step 4: withdraw AS64500 10.2.0.0/16-16
 
 **Read the warnings first.** The steps protect your announcements, which are all that the lookup
 lists. A seen route may be a hijack, so it never changes the plan or the steps. If the plan cuts off
-a customer, you only get a warning. Go by its `worst`, since a route that goes from valid to not found
-may be invalid, and so dropped, between two withdrawals.
+a customer, you only get a warning. Go by its `worst`, since a route that goes from valid to not
+found may be invalid, and so dropped, between two withdrawals.
 
 **Then read `opened`.** Each of those prefixes loses an authorization and ends with none that covers
 it, so a hijack of it from any origin is not found, and routers accept it. To close one, publish an
-AS0 authorization for it after the last step, such as `AS0 10.2.0.0/16`. That also cuts off any route
-there that has no authorization, such as a customer's. Later changeovers leave it alone.
+AS0 authorization for it after the last step, such as `AS0 10.2.0.0/16`. That also cuts off any
+route there that has no authorization, such as a customer's. Later changeovers leave it alone.
 
 Submit each step's changes together, and wait for validators to have them before the next. A step
 ends as soon as none of your announcements has a worse verdict than it had before the first, so most
-have one change unless you give a step size, as below. Additions come before withdrawals, and no step
-has both. Within each, IPv4 comes before IPv6, and then they go by last address, longest prefix,
-origin and maximum length.
+have one change unless you give a step size, as below. Additions come before withdrawals, and no
+step has both. Within each, IPv4 comes before IPv6, and then they go by last address, longest
+prefix, origin and maximum length.
 
 An authorization that isn't in the plan is withdrawn if you listed its origin and hold all of its
 prefix. So to retire an origin, list it with no routes. The others are left alone, and may be loose.
@@ -193,9 +194,9 @@ hundred nested authorizations, and under 1 GB.
 
 ### Choosing how many changes go in a step
 To wait for validators less often, call `changeover_with_step_size`. Each step has that many
-changes. The last step of additions has what's left of them, and the withdrawals start a new step and
-count from there. The changes and their order, the plan, what's left alone, the warnings and what's
-opened are the same as with no size, and it takes about as long.
+changes. The last step of additions has what's left of them, and the withdrawals start a new step
+and count from there. The changes and their order, the plan, what's left alone, the warnings and
+what's opened are the same as with no size, and it takes about as long.
 
 ```stet
 import net/roa { Origin, Prefix }
@@ -252,14 +253,14 @@ Of `changeover`, for any published authorizations and seen routes too:
 - Its plan keeps all the rules above, and it refuses origin 0 in the same way.
 - After every step, none of your announcements has a worse verdict than it had before the first. No
   step is empty, could have ended sooner, or has both additions and withdrawals.
-- An announcement of yours that's valid at the start stays valid for a validator that has the earlier
-  steps, whichever of the next one's changes it has, and in whatever order they came.
+- An announcement of yours that's valid at the start stays valid for a validator that has the
+  earlier steps, whichever of the next one's changes it has, and in whatever order they came.
 - It adds just what's in the plan and isn't published. It withdraws just what's published and isn't
   in the plan, has an origin that you listed, and is wholly held. `left_alone` has the rest.
 - Making the changes one after another ends with just the plan and what's left alone published.
 - There's a warning, with both verdicts, for every seen route that isn't yours and ends with another
-  verdict, and for no other. Its route has the `worst` verdict at the start or after some change, and
-  never has a worse one.
+  verdict, and for no other. Its route has the `worst` verdict at the start or after some change,
+  and never has a worse one.
 - If a seen route that isn't yours is accepted at the start and dropped after any change, it has a
   warning whose `worst` is invalid.
 - `opened` has just the withdrawn authorizations' prefixes that no single authorization's prefix
@@ -274,8 +275,8 @@ Of `changeover_with_step_size`, for any size:
 - Only the last step of additions and the last of withdrawals can have fewer changes than the size.
   Once a step has that many, it ends as soon as none of your announcements is worse off. That can be
   far past the size.
-- The size never changes the plan, what's left alone, the warnings, what's opened, or the changes and
-  their order. This too is proved from the point where the lookups are done.
+- The size never changes the plan, what's left alone, the warnings, what's opened, or the changes
+  and their order. This too is proved from the point where the lookups are done.
 - If the size is below 1 and 0 isn't among the origins, it fails with a `BadStepSize` that holds the
   size, and looks up nothing.
 
@@ -296,8 +297,8 @@ For any prefix and any authorization:
 - `Prefix.parse` accepts just CIDR notation that has a length, with no bit set after it. It returns
   that block, whose length is the number after the slash. Otherwise its `BadPrefix` holds the whole
   text, and its message quotes that.
-- The reader that JSON calls with a field's string accepts just what `Prefix.parse` does, returns the
-  same prefix, and can't panic.
+- The reader that JSON calls with a field's string accepts just what `Prefix.parse` does, returns
+  the same prefix, and can't panic.
 - `Authorization.parse` accepts just what an authorization prints as, but with the prefix in any
   form that `Prefix.parse` reads, and perhaps without a maximum length that's the prefix's own. It
   returns that authorization. Otherwise its `BadAuthorization` holds the whole text, and its message
@@ -314,8 +315,8 @@ whatever the step size. The laws that join several functions are in [proved.stet
 - They can't know whether your lookup tells the truth, or whether you've listed every origin,
   every published authorization and every route that matters.
 - The plan admits nothing unannounced, but an authorization that's left alone still can.
-- The steps protect only your announcements. A warning's `worst` takes the changes in their order, so
-  a validator that gets one step's withdrawals in another order may drop a route whose `worst` is
+- The steps protect only your announcements. A warning's `worst` takes the changes in their order,
+  so a validator that gets one step's withdrawals in another order may drop a route whose `worst` is
   not found.
 - For a validator that has only some of a step's changes, they protect just the announcements that
   start as valid. One that starts as not found may be invalid there until the rest arrive. They say
@@ -339,8 +340,8 @@ whatever the step size. The laws that join several functions are in [proved.stet
   `ZeroOrigin`'s, of a `BadStepSize`'s and of a verdict.
 - That std's JSON gives a prefix's string to that reader and refuses any other value, and that it
   writes a prefix as it prints.
-- That `stet add` accepts the package, and `stet prove` a program that uses it, even in a module that
-  forbids panics.
+- That `stet add` accepts the package, and `stet prove` a program that uses it, even in a module
+  that forbids panics.
 - That the examples above print what's shown, and that a lookup doesn't compile if it writes a file,
   uses the network or runs a program.
 - That a plan for 1.5 million announcements finishes, as do verdicts and changeovers for a million
