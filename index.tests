@@ -1,4 +1,4 @@
-fn prefixes(text: Str) -> List<Prefix> { text.words().map(Prefix.parse) }
+import ./tests/written { prefixes }
 
 fn covering(blocks: Str, wanted: Str) -> Text {
   found = Index.new(Set.of(prefixes(blocks))).covering(Prefix.parse(wanted))

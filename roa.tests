@@ -1,4 +1,5 @@
-fn prefixes(text: Str) -> List<Prefix> { text.words().map(Prefix.parse) }
+import ./tests/router { FakeRouter, Router, RouterDown, ask_router }
+import ./tests/written { prefixes }
 
 // Each line of `table` is an origin followed by its prefixes.
 fn look_up(table: [Str], origin: Origin) -> List<Prefix> {
@@ -72,55 +73,28 @@ test "the lookup is asked about all 32 bits of an origin" {
     == "[AS65537 10.2.0.0/16-16] []"
 }
 
-port Router {
-  announced(origin: Origin) readonly within 5s -> routes(List<Prefix>) | down
-}
+const two_origins = "AS1 10.1.0.0/16, AS1 11.1.0.0/16, AS2 10.2.0.0/16, AS2 11.2.0.0/16"
 
-// Origin n announces 10.n.0.0/16 and 11.n.0.0/16.
-type FakeRouter { down_for: Origin }
-
-FakeRouter is Router {
-  fn announced(self, origin: Origin) -> Router.announced {
-    if origin == @down_for { return :down }
-    :routes(prefixes("10.{origin}.0.0/16 11.{origin}.0.0/16") catch e { panic("{e}") })
-  }
-}
-
-type RouterDown { origin: Origin }
-
-fn ask_router(origin: Origin) -> List<Prefix> {
-  :routes(found) = Router.announced(origin) else fail RouterDown { origin }
-  found
-}
-
-test "each origin is looked up once, in the order given" with Router = FakeRouter { down_for: 9 } {
+test "each origin is looked up once, in the order given"
+    with Router = FakeRouter { routes: two_origins } {
   _ = minimize([], [3, 1, 3, 2, 1], ask_router)
   expect Router.announced.calls.map(call => call.args.origin) == [3, 1, 2]
 }
 
 test "a router's answers are planned for the origins that gave them"
-    with Router = FakeRouter { down_for: 9 } {
+    with Router = FakeRouter { routes: two_origins } {
   expect summary(minimize(prefixes("10.0.0.0/8"), [2, 1], ask_router))
     == "[AS1 10.1.0.0/16-16, AS2 10.2.0.0/16-16] [AS1 11.1.0.0/16, AS2 11.2.0.0/16]"
 }
 
 test "a failed lookup gives the caller's failure, and no plan"
-    with Router = FakeRouter { down_for: 2 } {
+    with Router = FakeRouter { routes: two_origins, down_for: 2 } {
   expect minimize([], [1, 2, 3], ask_router) fails RouterDown { origin: 2 }
   expect Router.announced.calls.size == 2
 }
 
-// Answers from a table, as `look_up` does.
-type TableRouter { table: List<Text> }
-
-TableRouter is Router {
-  fn announced(self, origin: Origin) -> Router.announced {
-    :routes(look_up(@table.map(line => line[..]), origin) catch e { panic("{e}") })
-  }
-}
-
 test "a route listed for origin 0 is refused, before any lookup"
-    with Router = TableRouter { table: ["64500 10.1.0.0/16", "0 10.0.0.0/24"] } {
+    with Router = FakeRouter { routes: "AS64500 10.1.0.0/16, AS0 10.0.0.0/24" } {
   expect minimize(prefixes("10.0.0.0/8"), [64500, 0], ask_router) fails ZeroOrigin
   expect Router.announced never called
 }

@@ -1,4 +1,5 @@
 import roa { BadAuthorization, BadPrefix, BadStepSize, Changeover, Origin, Prefix, ZeroOrigin }
+import ./router { FakeRouter, Router, RouterDown, ask_router }
 import ./written
 
 // The holdings are 10.0.0.0/8.
@@ -298,24 +299,6 @@ test "an AS0 authorization closes what's opened, and cuts off a route with no au
   seen = written.routes("{mine}, AS64666 10.0.0.0/16, AS64510 10.0.9.0/24")
   expect roa.verdicts(ended, seen) == [:valid, :not_found, :not_found]
   expect roa.verdicts(closed, seen) == [:valid, :invalid, :invalid]
-}
-
-port Router {
-  announced(origin: Origin) readonly within 5s -> routes(List<Prefix>) | down
-}
-
-type RouterDown { origin: Origin }
-type FakeRouter { down_for: Origin }
-
-FakeRouter is Router {
-  fn announced(self, origin: Origin) -> Router.announced {
-    if origin == @down_for { :down } else { :routes([]) }
-  }
-}
-
-fn ask_router(origin: Origin) -> List<Prefix> {
-  :routes(found) = Router.announced(origin) else fail RouterDown { origin }
-  found
 }
 
 // The list of failures shows that a caller who gives no size needn't handle `BadStepSize`.
