@@ -1,40 +1,31 @@
 import roa { BadAuthorization, BadPrefix, BadStepSize, Changeover, Origin, Prefix, ZeroOrigin }
 import ./router { FakeRouter, Router, RouterDown, ask_router }
-import ./written
+import ./written { announced_by }
 
-// The holdings are 10.0.0.0/8.
+// With a step size this calls `changeover_with_step_size`, and with none it calls `changeover`.
 fn changeover(
   origins: [Origin],
   announced: Str,
   published: Str = "",
   seen: Str = "",
+  step_size: Int? = none,
+  holdings: Str = "10.0.0.0/8",
 ) -> Changeover {
-  mine = written.routes(announced)
-  roa.changeover(
-    [Prefix.parse("10.0.0.0/8")],
-    origins,
-    origin => mine.filter(route => route.origin == origin).map(route => route.prefix),
-    written.authorizations(published),
-    written.routes(seen),
-  )
-}
-
-fn with_size(
-  step_size: Int,
-  origins: [Origin],
-  announced: Str,
-  published: Str = "",
-  seen: Str = "",
-) -> Changeover {
-  mine = written.routes(announced)
-  roa.changeover_with_step_size(
-    [Prefix.parse("10.0.0.0/8")],
-    origins,
-    origin => mine.filter(route => route.origin == origin).map(route => route.prefix),
-    written.authorizations(published),
-    written.routes(seen),
-    step_size,
-  )
+  held = written.prefixes(holdings)
+  roas = written.authorizations(published)
+  routes = written.routes(seen)
+  if step_size is some(size) {
+    roa.changeover_with_step_size(
+      held,
+      origins,
+      origin => announced_by(origin, announced),
+      roas,
+      routes,
+      size,
+    )
+  } else {
+    roa.changeover(held, origins, origin => announced_by(origin, announced), roas, routes)
+  }
 }
 
 fn steps(found: Changeover) -> List<Text> {
@@ -44,10 +35,10 @@ fn steps(found: Changeover) -> List<Text> {
 fn left_alone(found: Changeover) -> List<Text> { found.left_alone.map(roa => "{roa}") }
 
 fn warnings(found: Changeover) -> List<Text> {
-  found.warnings.map(warning => "{warning.route}: {warning.before} to {warning.after}")
+  found.warnings.map(
+    warning => "{warning.route}: {warning.before} to {warning.after}, at worst {warning.worst}"
+  )
 }
-
-fn worsts(found: Changeover) -> List<Text> { found.warnings.map(warning => "{warning.worst}") }
 
 fn opened(found: Changeover) -> List<Text> { found.opened.map(block => "{block}") }
 
@@ -56,7 +47,7 @@ test "another origin's block goes up before the block around it" {
   found = changeover([64500, 64501], "AS64500 10.0.0.0/16, AS64501 10.0.5.0/24", seen: seen)
   expect steps(found) == ["add AS64501 10.0.5.0/24-24", "add AS64500 10.0.0.0/16-16"]
   expect left_alone(found) == []
-  expect warnings(found) == ["AS64510 10.0.9.0/24: not found to invalid"]
+  expect warnings(found) == ["AS64510 10.0.9.0/24: not found to invalid, at worst invalid"]
 }
 
 const shared_block = "AS64500 10.0.0.0/23, AS64500 10.0.0.0/24, AS64500 10.0.1.0/24, "
@@ -93,8 +84,8 @@ test "a loose authorization is withdrawn once the tight ones are up" {
   ]
 
   expect left_alone(found) == []
-  expect warnings(found) == ["AS64500 10.0.2.0/24: valid to invalid"]
-  expect worsts(found) == ["invalid"] and opened(found) == []
+  expect warnings(found) == ["AS64500 10.0.2.0/24: valid to invalid, at worst invalid"]
+  expect opened(found) == []
 }
 
 test "an origin with no routes is retired, and what isn't mine to withdraw is left alone" {
@@ -106,7 +97,7 @@ test "an origin with no routes is retired, and what isn't mine to withdraw is le
   expect found.plan.uncovered == written.routes("AS64500 192.0.2.0/24")
   expect steps(found) == ["withdraw AS64502 10.6.0.0/16-16"]
   expect left_alone(found) == ["AS64500 192.0.2.0/24-24", "AS64510 10.5.0.0/16-24"]
-  expect warnings(found) == ["AS64511 10.6.1.0/24: invalid to not found"]
+  expect warnings(found) == ["AS64511 10.6.1.0/24: invalid to not found, at worst invalid"]
 }
 
 test "what's left alone never takes the place of one of the plan's" {
@@ -123,9 +114,9 @@ test "there's nothing to do if just the plan is published" {
 test "warnings are sorted, and have no repeats" {
   seen = "AS9 10.0.0.0/9, AS0 10.1.0.0/16, AS9 10.0.0.0/8, AS9 10.0.0.0/9, AS9 10.0.0.0/7"
   expect warnings(changeover([1], "AS1 10.0.0.0/8", seen: seen)) == [
-    "AS0 10.1.0.0/16: not found to invalid",
-    "AS9 10.0.0.0/8: not found to invalid",
-    "AS9 10.0.0.0/9: not found to invalid",
+    "AS0 10.1.0.0/16: not found to invalid, at worst invalid",
+    "AS9 10.0.0.0/8: not found to invalid, at worst invalid",
+    "AS9 10.0.0.0/9: not found to invalid, at worst invalid",
   ]
 }
 
@@ -138,7 +129,7 @@ test "a seen route holds no step open, even if it has my origin" {
   announced = "AS1 10.0.0.0/16, AS2 10.0.5.0/24"
   found = changeover([1, 2], announced, seen: "AS1 10.0.5.0/24")
   expect steps(found) == steps(changeover([1, 2], announced))
-  expect warnings(found) == ["AS1 10.0.5.0/24: not found to invalid"]
+  expect warnings(found) == ["AS1 10.0.5.0/24: not found to invalid, at worst invalid"]
 }
 
 const five_blocks = "AS64500 10.1.0.0/16, AS64500 10.2.0.0/16, AS64500 10.3.0.0/16, "
@@ -153,7 +144,7 @@ const five_additions: List<Text> = [
 ]
 
 test "each step has as many changes as the size, and the last has what's left" {
-  expect steps(with_size(2, [64500], five_blocks)) == [
+  expect steps(changeover([64500], five_blocks, step_size: 2)) == [
     "add AS64500 10.1.0.0/16-16, add AS64500 10.2.0.0/16-16",
     "add AS64500 10.3.0.0/16-16, add AS64500 10.4.0.0/16-16",
     "add AS64500 10.5.0.0/16-16",
@@ -162,11 +153,11 @@ test "each step has as many changes as the size, and the last has what's left" {
 
 test "a size that has room for all the changes gives one step" {
   size = each(5, 1_000_000, Int.max_value())
-  expect steps(with_size(size, [64500], five_blocks)) == [five_additions.join(", ")]
+  expect steps(changeover([64500], five_blocks, step_size: size)) == [five_additions.join(", ")]
 }
 
 test "size 1 gives the steps that no size does" {
-  expect steps(with_size(1, [64500], five_blocks)) == five_additions
+  expect steps(changeover([64500], five_blocks, step_size: 1)) == five_additions
   expect steps(changeover([64500], five_blocks)) == five_additions
 }
 
@@ -174,18 +165,18 @@ const loose_sixteen = "AS64500 10.0.0.0/16-24"
 const two_blocks = "AS64500 10.0.0.0/16, AS64500 10.0.1.0/24"
 
 test "a withdrawal never shares a step with its replacement" {
-  found =
-    with_size(each(2, 3, 1_000_000), [64500], two_blocks, loose_sixteen, "AS64500 10.0.2.0/24")
+  size = each(2, 3, 1_000_000)
+  found = changeover([64500], two_blocks, loose_sixteen, "AS64500 10.0.2.0/24", step_size: size)
   expect steps(found)
     == ["add AS64500 10.0.1.0/24-24, add AS64500 10.0.0.0/16-16", "withdraw AS64500 10.0.0.0/16-24"]
-  expect warnings(found) == ["AS64500 10.0.2.0/24: valid to invalid"]
-  expect worsts(found) == ["invalid"] and opened(found) == []
+  expect warnings(found) == ["AS64500 10.0.2.0/24: valid to invalid, at worst invalid"]
+  expect opened(found) == []
 }
 
 test "the withdrawals start a new step, and count from there" {
   announced = "AS64500 10.1.0.0/16, AS64500 10.2.0.0/16, AS64500 10.3.0.0/16"
   published = "AS64502 10.6.0.0/16, AS64502 10.7.0.0/16, AS64502 10.8.0.0/16"
-  found = with_size(2, [64500, 64502], announced, published)
+  found = changeover([64500, 64502], announced, published, step_size: 2)
   expect steps(found) == [
     "add AS64500 10.1.0.0/16-16, add AS64500 10.2.0.0/16-16",
     "add AS64500 10.3.0.0/16-16",
@@ -198,7 +189,7 @@ test "the withdrawals start a new step, and count from there" {
 
 test "a lone addition has a step to itself, and what's left alone is in none" {
   published = "AS64502 10.7.0.0/16-16, AS64502 10.6.0.0/16-16, AS64510 10.5.0.0/16-24"
-  found = with_size(2, [64500, 64502], "AS64500 10.9.0.0/16", published)
+  found = changeover([64500, 64502], "AS64500 10.9.0.0/16", published, step_size: 2)
   expect steps(found) == [
     "add AS64500 10.9.0.0/16-16",
     "withdraw AS64502 10.6.0.0/16-16, withdraw AS64502 10.7.0.0/16-16",
@@ -208,12 +199,13 @@ test "a lone addition has a step to itself, and what's left alone is in none" {
 }
 
 test "with a size and no changes, there are no steps" {
-  expect steps(with_size(10, [64500], "AS64500 10.1.0.0/16", "AS64500 10.1.0.0/16-16")) == []
+  expect steps(changeover([64500], "AS64500 10.1.0.0/16", "AS64500 10.1.0.0/16-16", step_size: 10))
+    == []
 }
 
 test "a step goes past its size to spare an announcement, and the next counts from there" {
   // Ending the first step after two changes would make 64501's route invalid.
-  expect steps(with_size(2, [64500, 64501], "{five_blocks}, AS64501 10.2.0.0/16")) == [
+  expect steps(changeover([64500, 64501], "{five_blocks}, AS64501 10.2.0.0/16", step_size: 2)) == [
     "add AS64500 10.1.0.0/16-16, add AS64500 10.2.0.0/16-16, add AS64501 10.2.0.0/16-16",
     "add AS64500 10.3.0.0/16-16, add AS64500 10.4.0.0/16-16",
     "add AS64500 10.5.0.0/16-16",
@@ -221,26 +213,26 @@ test "a step goes past its size to spare an announcement, and the next counts fr
 }
 
 test "size 1 doesn't part changes that have to go together" {
-  expect steps(with_size(1, [64500, 64501], "AS64500 10.1.0.0/16, AS64501 10.1.0.0/16"))
+  expect steps(changeover([64500, 64501], "AS64500 10.1.0.0/16, AS64501 10.1.0.0/16", step_size: 1))
     == ["add AS64500 10.1.0.0/16-16, add AS64501 10.1.0.0/16-16"]
 }
 
 test "changes that have to go together count one by one toward the size" {
-  found = with_size(3, [64500, 64501], "{five_blocks}, AS64501 10.2.0.0/16")
+  found = changeover([64500, 64501], "{five_blocks}, AS64501 10.2.0.0/16", step_size: 3)
   expect found.steps.map(step => step.size) == [3, 3]
 }
 
 test "a warning gives the worst verdict on the way, whatever the step size" {
   published = "AS64500 10.0.0.0/16, AS64500 10.0.1.0/24"
   seen = "AS64500 10.0.1.0/24, AS64500 10.0.0.0/16, AS64511 10.0.9.0/24"
-  found = each(changeover([64500], "", published, seen), with_size(2, [64500], "", published, seen))
+  size: Int? = each(none, 2)
+  found = changeover([64500], "", published, seen, step_size: size)
   expect warnings(found) == [
-    "AS64500 10.0.0.0/16: valid to not found",
-    "AS64500 10.0.1.0/24: valid to not found",
-    "AS64511 10.0.9.0/24: invalid to not found",
+    "AS64500 10.0.0.0/16: valid to not found, at worst not found",
+    "AS64500 10.0.1.0/24: valid to not found, at worst invalid",
+    "AS64511 10.0.9.0/24: invalid to not found, at worst invalid",
   ]
 
-  expect worsts(found) == ["not found", "invalid", "invalid"]
   expect opened(found) == ["10.0.0.0/16", "10.0.1.0/24"]
 }
 
@@ -248,13 +240,15 @@ test "a route isn't dropped on the way if the last authorization over it admits 
   published = "AS64500 10.0.0.0/16-24, AS64500 10.0.1.0/24"
   found = changeover([64500], "", published, "AS64500 10.0.1.0/24")
   expect steps(found) == ["withdraw AS64500 10.0.1.0/24-24", "withdraw AS64500 10.0.0.0/16-24"]
-  expect warnings(found) == ["AS64500 10.0.1.0/24: valid to not found"]
-  expect worsts(found) == ["not found"]
+  expect warnings(found) == ["AS64500 10.0.1.0/24: valid to not found, at worst not found"]
 }
 
 test "of two origins that share a block, the one that's withdrawn first is dropped on the way" {
   both = "AS1 10.0.0.0/16, AS2 10.0.0.0/16"
-  expect worsts(changeover([1, 2], "", both, both)) == ["invalid", "not found"]
+  expect warnings(changeover([1, 2], "", both, both)) == [
+    "AS1 10.0.0.0/16: valid to not found, at worst invalid",
+    "AS2 10.0.0.0/16: valid to not found, at worst not found",
+  ]
 }
 
 const two_loose = "AS64500 10.0.0.0/16-24, AS64500 10.0.0.0/16-20"
@@ -283,12 +277,9 @@ test "a prefix is opened even if its halves have authorizations" {
 }
 
 test "what's opened goes by family, address and length, whatever the origin" {
-  holdings = [Prefix.parse("0.0.0.0/0"), Prefix.parse("::/0")]
-  published = written.authorizations(
+  published =
     "AS1 8000::/1, AS1 ::/0, AS1 200.0.0.0/8, AS2 10.0.0.0/9, AS3 10.0.0.0/8, AS1 10.0.0.0/9"
-  )
-
-  expect opened(roa.changeover(holdings, [1, 2, 3], _ => [], published, []))
+  expect opened(changeover([1, 2, 3], "", published, holdings: "0.0.0.0/0 ::/0"))
     == ["10.0.0.0/8", "10.0.0.0/9", "200.0.0.0/8", "::/0", "8000::/1"]
 }
 
