@@ -292,6 +292,69 @@ test "an AS0 authorization closes what's opened, and cuts off a route with no au
   expect roa.verdicts(closed, seen) == [:valid, :invalid, :invalid]
 }
 
+test "the changeover after a prefix is closed has nothing to do" {
+  published = "AS64500 10.0.1.0/24, AS0 10.0.0.0/16"
+  found = changeover([64500], "AS64500 10.0.1.0/24", published, "AS64511 10.0.0.0/16")
+  expect steps(found) == [] and warnings(found) == [] and opened(found) == []
+  expect left_alone(found) == ["AS0 10.0.0.0/16-16"]
+}
+
+test "both families share a step, with IPv4 first" {
+  found = changeover(
+    [64500],
+    announced: "AS64500 2001:db8::/32, AS64500 10.1.0.0/16",
+    published: "AS64500 2001:db8::/32-48, AS64500 10.1.0.0/16-24",
+    seen: "AS64500 2001:db8:1::/48",
+    step_size: 3,
+    holdings: "10.0.0.0/8 2001:db8::/32",
+  )
+
+  expect steps(found) == [
+    "add AS64500 10.1.0.0/16-16, add AS64500 2001:db8::/32-32",
+    "withdraw AS64500 10.1.0.0/16-24, withdraw AS64500 2001:db8::/32-48",
+  ]
+
+  expect warnings(found) == ["AS64500 2001:db8:1::/48: valid to invalid, at worst invalid"]
+  expect opened(found) == [] and left_alone(found) == []
+}
+
+test "the withdrawals keep to the size after a step of additions that runs past it" {
+  announced = "AS64500 10.1.0.0/16, AS64501 10.1.0.0/16, AS64502 10.1.0.0/16"
+  published = "AS64500 10.6.0.0/16, AS64500 10.7.0.0/16, AS64500 10.8.0.0/16"
+  found = changeover([64500, 64501, 64502], announced, published, step_size: 2)
+  expect steps(found) == [
+    "add AS64500 10.1.0.0/16-16, add AS64501 10.1.0.0/16-16, add AS64502 10.1.0.0/16-16",
+    "withdraw AS64500 10.6.0.0/16-16, withdraw AS64500 10.7.0.0/16-16",
+    "withdraw AS64500 10.8.0.0/16-16",
+  ]
+
+  expect opened(found) == ["10.6.0.0/16", "10.7.0.0/16", "10.8.0.0/16"]
+  expect warnings(found) == [] and left_alone(found) == []
+}
+
+test "a block that moves to another origin is cut off from the old one" {
+  seen = "AS64500 10.1.0.0/16, AS64501 10.1.0.0/16"
+  found = changeover([64500, 64501], "AS64501 10.1.0.0/16", "AS64500 10.1.0.0/16", seen)
+  expect steps(found) == ["add AS64501 10.1.0.0/16-16", "withdraw AS64500 10.1.0.0/16-16"]
+  expect warnings(found) == ["AS64500 10.1.0.0/16: valid to invalid, at worst invalid"]
+  expect opened(found) == [] and left_alone(found) == []
+}
+
+test "an authorization that two holdings fill is withdrawn, and an uncovered route is still mine" {
+  found = changeover(
+    [64500],
+    announced: "AS64500 10.0.0.0/22, AS64500 10.0.0.0/24",
+    published: "AS64500 10.0.0.0/23-24",
+    seen: "AS64500 10.0.0.0/22, AS64500 10.0.1.0/24",
+    holdings: "10.0.0.0/24 10.0.1.0/24",
+  )
+
+  expect found.plan.uncovered == written.routes("AS64500 10.0.0.0/22")
+  expect steps(found) == ["add AS64500 10.0.0.0/24-24", "withdraw AS64500 10.0.0.0/23-24"]
+  expect warnings(found) == ["AS64500 10.0.1.0/24: valid to not found, at worst not found"]
+  expect opened(found) == ["10.0.0.0/23"] and left_alone(found) == []
+}
+
 // The list of failures shows that a caller who gives no size needn't handle `BadStepSize`.
 fn changeover_by_router(origins: [Origin]) -> Changeover
     fails ZeroOrigin | RouterDown | BadAuthorization | BadPrefix {

@@ -22,6 +22,17 @@ test "a refusal says which field it was, and shows what a prefix looks like" {
     and "{problem}" == `"prefix": must be a prefix, such as 192.0.2.0/24 or 2001:db8::/32`
 }
 
+data Inventory is Json { held: List<Prefix> }
+
+test "a list of prefixes is written back as they print, and a refusal says which item it was" {
+  read = json.decode<Inventory>(`{"held":["10.0.0.0/8","2001:DB8:0::/48"]}`)
+  expect json.encode(read) == `{"held":["10.0.0.0/8","2001:db8::/48"]}`
+  expect json.decode<Inventory>(`{"held":["10.0.0.0/8","10.0.1.0"]}`) fails json.Error {
+    path: "held[1]",
+    ..,
+  }
+}
+
 test "any prefix reads back from JSON" (first: addr.Addr, length: roa.Length) {
   prefix = Prefix.from_net(addr.Net.new(first, length) else return)
   expect json.encode(Export { prefix }) == `{"prefix":"` + "{prefix}" + `"}`
