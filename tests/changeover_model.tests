@@ -2,11 +2,32 @@
 // has. The model applies one change at a time, and works out every verdict again after each.
 
 import random
-import roa { Announcement, Authorization, Change, Changeover, Origin, Warning }
+import roa { Announcement, Authorization, Change, Changeover, Origin, Prefix }
 import ./model { Blocks, Root, depth, names }
 
 data Route { origin: Origin, name: Text }
 data Roa { origin: Origin, name: Text, max_size: Int }
+
+// What a changeover is given. The origins count up from 1, and each announces one of the sets.
+data Case {
+  root: Root,
+  holdings: Blocks,
+  announced: List<Blocks>,
+  published: List<Roa> = [],
+  seen: List<Route> = [],
+}
+
+fn Case.origins(self) -> List<Origin> { List.filled_by(@announced.size, at => Origin(at + 1)) }
+
+// What the model says that a changeover with no step size returns.
+data Outcome {
+  steps: List<List<Change>>,
+  left_alone: List<Authorization>,
+  warnings: List<WarningInWords>,
+  opened: List<Prefix>,
+}
+
+data WarningInWords { route: Announcement, before: Text, after: Text, worst: Text }
 
 fn verdict(published: Set<Roa>, route: Route) -> Text {
   covers = published.filter(roa => route.name.starts_with(roa.name))
@@ -45,45 +66,14 @@ fn modeled(root: Root, real: Authorization) -> Roa {
   Roa { origin: real.origin, name, max_size: real.max_length - root.length }
 }
 
-// A step takes `size` changes, or what's left of its kind, and then one more for as long as it
-// isn't safe to stop. `safe_counts` has each number of changes after which it is.
-fn cut_by_size(all: [Change], safe_counts: [Int], size: Int) -> List<List<Change>> {
-  var steps = List<List<Change>>(), start = 0
-  while start < all.size {
-    addition_count = all.count(change => change is :add(_))
-    var end = min(start + size, if start < addition_count { addition_count } else { all.size })
-    while not safe_counts.has(end) { end += 1 }
-    steps.push(all[start..end])
-    start = end
-  }
-
-  steps
-}
-
-// The origins count up from 1, and each announces one of the sets.
-fn check(
-  root: Root,
-  holdings: Blocks,
-  announced: [Blocks],
-  published: [Roa],
-  seen: [Route],
-  step_size: Int,
-) {
-  origins = List.filled_by(announced.size, at => Origin(at + 1))
-  held = model.prefixes_at(root, holdings)
-  real_published = published.map(roa => real_roa(root, roa))
-  real_seen = seen.map(route => real_route(root, route))
-  lookups = announced.map(set => model.prefixes_at(root, set))
-  found = roa.changeover(held, origins, origin => lookups[origin - 1], real_published, real_seen)
-  expect found.plan == roa.minimize(held, origins, origin => lookups[origin - 1])
-
-  first = Set.of(published)
-  expect roa.verdicts(real_published, real_seen).map(found_verdict => "{found_verdict}")
-    == seen.map(route => verdict(first, route))
-
+// The model takes the plan as given, since model.tests checks that.
+fn run_model(case: Case, plan: [Authorization]) -> Outcome {
+  Case { root, holdings, announced, published, seen } = case
+  origins = case.origins()
   mine = origins.flat_map(origin => model.members(announced[origin - 1])
     .map(name => Route { origin, name }))
-  planned = Set.of(found.plan.authorizations.map(real => modeled(root, real)))
+  first = Set.of(published)
+  planned = Set.of(plan.map(real => modeled(root, real)))
   held_names = model.members(model.inside(holdings))
   withdrawn = first.filter(
     one => not planned.has(one) and origins.has(one.origin) and held_names.has(one.name)
@@ -106,38 +96,83 @@ fn check(
     }
   }
 
-  expect step.is_empty() and found.steps == steps
-
-  all = steps.flat_map(one => one)
-  safe_counts = List.filled_by(steps.size, n => steps[..=n].sum(one => one.size))
-  sized = roa.changeover_with_step_size(
-    held,
-    origins,
-    origin => lookups[origin - 1],
-    real_published,
-    real_seen,
-    step_size,
-  )
-
-  expect sized == Changeover { ..found, steps: cut_by_size(all, safe_counts, step_size) }
+  if not step.is_empty() { panic("an announcement is worse off after the last change") }
 
   left_alone = now.difference(planned).keys().sorted_by(one => (one.origin, one.name, one.max_size))
-  expect found.left_alone == left_alone.map(one => real_roa(root, one))
-
-  opened = names.filter(name => {
-    withdrawn.any(one => one.name == name) and not now.any(one => name.starts_with(one.name))
-  })
-
-  expect found.opened == opened.sorted().map(name => model.prefix_at(root, name))
-
   warned = Set.of(seen)
     .filter(route => not mine.has(route) and verdict(first, route) != verdict(now, route))
     .keys()
     .sorted_by(route => (route.origin, route.name))
-  expect found.warnings.map(warning => (warning.route, "{warning.before}", "{warning.after}"))
-    == warned.map(route => (real_route(root, route), verdict(first, route), verdict(now, route)))
-  expect found.warnings.map(warning => "{warning.worst}")
-    == warned.map(route => best_first[worst[route]])
+  opened = names.filter(name => {
+    withdrawn.any(one => one.name == name) and not now.any(one => name.starts_with(one.name))
+  })
+
+  Outcome {
+    steps,
+    left_alone: left_alone.map(one => real_roa(root, one)),
+    warnings: warned.map(route => WarningInWords {
+      route: real_route(root, route),
+      before: verdict(first, route),
+      after: verdict(now, route),
+      worst: best_first[worst[route]],
+    }),
+    opened: opened.sorted().map(name => model.prefix_at(root, name)),
+  }
+}
+
+// A step takes `size` changes, or what's left of its kind, and then one more for as long as it
+// isn't safe to stop. It's safe just where one of the smallest steps ends.
+fn cut_by_size(smallest: [List<Change>], size: Int) -> List<List<Change>> {
+  all = smallest.flat_map(step => step)
+  safe_counts = List.filled_by(smallest.size, n => smallest[..=n].sum(step => step.size))
+  addition_count = all.count(change => change is :add(_))
+  var steps = List<List<Change>>(), start = 0
+  while start < all.size {
+    var end = min(start + size, if start < addition_count { addition_count } else { all.size })
+    while not safe_counts.has(end) { end += 1 }
+    steps.push(all[start..end])
+    start = end
+  }
+
+  steps
+}
+
+fn in_words(warning: roa.Warning) -> WarningInWords {
+  roa.Warning { route, before, after, worst } = warning
+  WarningInWords { route, before: "{before}", after: "{after}", worst: "{worst}" }
+}
+
+// Makes each of the package's calls for the case, and compares its answer with the model's.
+fn check(case: Case, step_size: Int) {
+  origins = case.origins()
+  held = model.prefixes_at(case.root, case.holdings)
+  lookups = case.announced.map(set => model.prefixes_at(case.root, set))
+  published = case.published.map(one => real_roa(case.root, one))
+  seen = case.seen.map(route => real_route(case.root, route))
+
+  first = Set.of(case.published)
+  expect roa.verdicts(published, seen).map(found_verdict => "{found_verdict}")
+    == case.seen.map(route => verdict(first, route))
+
+  plan = roa.minimize(held, origins, origin => lookups[origin - 1])
+  expected = run_model(case, plan.authorizations)
+  found = roa.changeover(held, origins, origin => lookups[origin - 1], published, seen)
+  expect found.plan == plan
+  expect found.steps == expected.steps
+  expect found.left_alone == expected.left_alone
+  expect found.warnings.map(in_words) == expected.warnings
+  expect found.opened == expected.opened
+
+  sized = roa.changeover_with_step_size(
+    held,
+    origins,
+    origin => lookups[origin - 1],
+    published,
+    seen,
+    step_size,
+  )
+
+  expect sized == Changeover { ..found, steps: cut_by_size(expected.steps, step_size) }
 }
 
 fn any_route(edit rng: random.Rng) -> Route {
@@ -164,7 +199,8 @@ test "verdicts and changeovers agree with the model" {
     announced = List.filled_by(rng.below(4), _ => any_blocks(edit rng))
     published = List.filled_by(rng.below(8), _ => any_roa(edit rng))
     seen = List.filled_by(20, _ => any_route(edit rng))
-    check(Root.all[round % Root.all.size], holdings, announced, published, seen, 1 + round % 11)
+    root = Root.all[round % Root.all.size]
+    check(Case { root, holdings, announced, published, seen }, step_size: 1 + round % 11)
   }
 }
 
@@ -173,7 +209,8 @@ test "every way for two origins to share the top seven blocks agrees with the mo
   set_time_limit(120s)
   for one in 0..0x80 {
     for other in 0..0x80 {
-      check(:seam_v6, 1, [u16(one), u16(other)], [], [], 1 + (one + other) % 5)
+      case = Case { root: :seam_v6, holdings: 1, announced: [u16(one), u16(other)] }
+      check(case, step_size: 1 + (one + other) % 5)
     }
   }
 }
