@@ -2,12 +2,7 @@
 // the most work.
 
 import roa { Family, Origin, Prefix }
-import u128 { U128 }
-
-// The block of this length that has `number` in its leading bits.
-fn block(family: Family, number: Int, length: Int) -> Prefix {
-  Prefix.new(family, u128.wrap(number).shl(128 - length), length) else panic("{number} doesn't fit")
-}
+import ./support/tables { block }
 
 fn level(family: Family, length: Int) -> List<Prefix> {
   List.filled_by(1 << length, number => block(family, number, length))

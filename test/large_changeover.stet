@@ -2,17 +2,28 @@
 // make the most work. It prints how long each took. large_nest.stet has the slowest shapes.
 
 import roa { Prefix }
-import u128
-import ./support/tables { block, loose, million, routes, run }
+import ./support/tables { Counts, block, loose, million, routes, run }
 
-// Different numbers give different /24s, in no order.
-fn scattered_v4(number: Int) -> Prefix { block(:v4, u128.wrap(number * 10_368_889).shl(104), 24) }
+// Different numbers give different /24s, in no order. A greater length gives the start of that /24.
+fn scattered_v4(number: Int, length: Int = 24) -> Prefix {
+  block(:v4, (number * 10_368_889 % (1 << 24)) << (length - 24), length)
+}
 
 // Each loose authorization is replaced, which cuts off a more specific route.
+fn tighten(name: Str, step_size: Int?) -> Counts {
+  mine = routes(at => 1 + at % 50_000, at => scattered_v4(at))
+  seen = routes(at => 1 + at % 50_000, at => scattered_v4(at, length: 25))
+  run(name, mine, mine.map(loose), seen, step_size: step_size)
+}
+
 fn tightens_a_whole_table() -> Bool {
-  mine = routes(at => 1 + at % 50_000, scattered_v4)
-  seen = routes(at => 1 + at % 50_000, at => block(:v4, scattered_v4(at).address, 25))
-  run("a whole table", mine, mine.map(loose), seen) == [0, 2 * million, 0, million, million, 0]
+  tighten("a whole table", none)
+    == Counts { steps: 2 * million, step_sizes: [1], warnings: million, dropped: million }
+}
+
+fn tightens_by_fifty() -> Bool {
+  tighten("a whole table by fifty", 50)
+    == Counts { steps: 40_000, step_sizes: [50], warnings: million, dropped: million }
 }
 
 // Every origin announces the same block, so they all go up in one step.
@@ -20,29 +31,14 @@ fn shares_one_block() -> Bool {
   mine = routes(at => 1 + at, _ => scattered_v4(0))
   others = routes(at => 1 + million + at, _ => scattered_v4(1))
   seen = routes(_ => 0, at => scattered_v4(at))
-  run("one block", mine, others.map(loose), seen) == [1, 1, million, 1, 1, 0]
-}
-
-// A million loose authorizations are replaced, fifty changes at a time.
-fn tightens_by_fifty() -> Bool {
-  mine = routes(at => 1 + at % 50_000, scattered_v4)
-  seen = routes(at => 1 + at % 50_000, at => block(:v4, scattered_v4(at).address, 25))
-  published = mine.map(loose)
-  table = mine.group_by(route => route.origin)
-  start = Clock.monotonic()
-  found = roa.changeover_with_step_size(
-    [block(:v4, u128.zero, 0)],
-    table.keys(),
-    origin => table[origin].map(route => route.prefix),
-    published,
-    seen,
-    50,
-  )
-
-  Console.print("a whole table by fifty: changeover {Clock.monotonic() - start}")
-  found.steps.size == 40_000
-    and found.steps.all(step => step.size == 50)
-    and found.warnings.size == million
+  run("one block", mine, others.map(loose), seen) == Counts {
+    invalid_at_first: 1,
+    steps: 1,
+    step_sizes: [million],
+    left_alone: million,
+    warnings: 1,
+    dropped: 1,
+  }
 }
 
 fn main() -> u8 {
