@@ -13,6 +13,7 @@ part proofs/changeover, proofs/warnings
 import ./changes { Difference, applied }
 import ./cover { smallest_cover }
 import ./holdings { Holdings, is_held }
+import ./lookups { look_up_all, look_up_one, may_look_up, was_listed }
 import ./prefix
 import ./routes
 import ./steps { joined }
@@ -94,7 +95,7 @@ pub fn minimize<E>(
 
   claim fails == (origins.has(0) or look_up_one failed _)
   claim if origins.has(0) { fails ZeroOrigin }
-  claim before look_up_one(origin, _) { not origins.has(0) and is_due(origins, origin) }
+  claim before look_up_one(origin, _) { not origins.has(0) and may_look_up(origins, origin) }
   claim if succeeds {
     every origin in origins { look_up_one(origin) called }
   }
@@ -106,80 +107,6 @@ pub fn minimize<E>(
   // proves it for an arbitrary lookup, needs this step, so keep it if `--prune` takes it out.
   prove every origin in origins { announced_by(origin) returns _ }
   plan_for(holdings, announced)
-}
-
-fn look_up_all<E>(
-  origins: [Origin],
-  announced_by: readonly fn(Origin) -> List<Prefix> fails E,
-) -> Set<Announcement> fails E {
-  claim if succeeds {
-    every route: Announcement { result.has(route) == was_listed(route) }
-  }
-
-  claim if succeeds {
-    every route: Announcement {
-      result.has(route)
-        == (origins.has(route.origin) and announced_by(route.origin).has(route.prefix))
-    }
-  }
-
-  claim fails == look_up_one failed _
-  claim before look_up_one(origin, _) { is_due(origins, origin) }
-  claim if succeeds {
-    every origin in origins { look_up_one(origin) called }
-  }
-
-  var announced = Set<Announcement>()
-  distinct = Set.of(origins).into_list()
-  for at, origin in distinct {
-    invariant every route: Announcement { announced.has(route) == was_listed(route) }
-    invariant every route: Announcement {
-      announced.has(route)
-        == (distinct[..at].has(route.origin) and announced_by(route.origin).has(route.prefix))
-    }
-
-    invariant every other: Origin { look_up_one(other) called == distinct[..at].has(other) }
-    invariant look_up_one never failed
-
-    add_origin(edit announced, origin, look_up_one(origin, announced_by))
-  }
-
-  announced
-}
-
-// A claim can't ask about the calls of a parameter, so every lookup has to go through here.
-fn look_up_one<E>(
-  origin: Origin,
-  announced_by: readonly fn(Origin) -> List<Prefix> fails E,
-) -> List<Prefix> fails E {
-  announced_by(origin)
-}
-
-// The lookup for the announcement's origin listed its prefix.
-spec fn was_listed(route: Announcement) -> Bool {
-  any look_up_one(origin, _) returned blocks { origin == route.origin and blocks.has(route.prefix) }
-}
-
-// The caller gave this origin, it hasn't been looked up yet, and no lookup has failed.
-spec fn is_due(origins: [Origin], origin: Origin) -> Bool {
-  origins.has(origin) and look_up_one(origin) never called and look_up_one never failed
-}
-
-fn add_origin(edit announced: Set<Announcement>, origin: Origin, blocks: [Prefix]) {
-  claim every route: Announcement {
-    announced.has(route)
-      == ((old announced).has(route) or (route.origin == origin and blocks.has(route.prefix)))
-  }
-
-  for at, block in blocks {
-    invariant every route: Announcement {
-      announced.has(route)
-        == ((old announced).has(route)
-          or (route.origin == origin and blocks[..at].has(route.prefix)))
-    }
-
-    announced.add(Announcement { origin, prefix: block })
-  }
 }
 
 fn plan_for(holdings: [Prefix], announced: Set<Announcement>) -> Plan {
@@ -304,7 +231,7 @@ pub fn changeover<E>(
 
   claim fails == (origins.has(0) or look_up_one failed _)
   claim if origins.has(0) { fails ZeroOrigin }
-  claim before look_up_one(origin, _) { not origins.has(0) and is_due(origins, origin) }
+  claim before look_up_one(origin, _) { not origins.has(0) and may_look_up(origins, origin) }
   claim if succeeds {
     every origin in origins { look_up_one(origin) called }
   }
@@ -359,7 +286,7 @@ pub fn changeover_with_step_size<E>(
   claim if origins.has(0) { fails ZeroOrigin }
   claim if step_size < 1 and not origins.has(0) { fails BadStepSize { size } and size == step_size }
   claim before look_up_one(origin, _) {
-    not origins.has(0) and step_size >= 1 and is_due(origins, origin)
+    not origins.has(0) and step_size >= 1 and may_look_up(origins, origin)
   }
 
   claim if succeeds {
