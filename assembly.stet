@@ -1,0 +1,102 @@
+// Puts a plan or a changeover together, once the lookups are done.
+
+part of roa
+
+fn plan_for(holdings: [Prefix], announced: Set<Announcement>) -> Plan {
+  proved require routes.can_be_admitted(announced)
+  claim every route: Announcement {
+    result.admits(route) == (announced.has(route) and is_held(holdings, route.prefix))
+  }
+
+  claim every route: Announcement {
+    result.uncovered.has(route) == (announced.has(route) and not is_held(holdings, route.prefix))
+  }
+
+  claim every roa in result.authorizations { is_held(holdings, roa.prefix) }
+  claim every roa in result.authorizations { roa.origin != 0 }
+  claim result.is_smallest()
+  claim result.is_in_order()
+
+  held = Holdings.new(holdings)
+  inside = announced.filter(route => held.contains(route.prefix))
+  prove every route: Announcement {
+    inside.has(route) == (announced.has(route) and is_held(holdings, route.prefix))
+  }
+
+  outside = announced.difference(inside)
+  Plan { authorizations: smallest_cover(inside), uncovered: routes.sorted(outside) }
+}
+
+fn changeover_for(
+  holdings: [Prefix],
+  origins: [Origin],
+  announced: Set<Announcement>,
+  published: [Authorization],
+  seen: [Announcement],
+  step_size: Int,
+) -> Changeover {
+  proved require routes.can_be_admitted(announced)
+  claim result.plan == plan_for(holdings, announced)
+  claim result.is_safe(published)
+  claim result.is_safe_midway(published)
+  claim result.has_steps_of(step_size, published)
+  claim result.makes_due_changes(holdings, origins, published)
+  claim result.ends_at_plan(published)
+  claim result.warns_exactly(published, seen)
+  claim result.warns_of_every_drop(published, seen)
+  claim result.opens_exactly(published)
+  claim result.hides_no_opening(published)
+  claim result.is_in_order()
+
+  // The changes don't depend on the step size.
+  claim {
+    due = Difference.new(holdings, origins, result.plan.authorizations, published)
+    joined(result.steps) == changes.in_sequence(due.additions, due.withdrawals)
+  }
+
+  plan = plan_for(holdings, announced)
+  Difference { additions, withdrawals, left_alone } =
+    Difference.new(holdings, origins, plan.authorizations, published)
+  before = Validator.new(published)
+  exposed = before.not_found_among(announced)
+  after = Validator.new(plan.authorizations + left_alone)
+  prove every route: Announcement { plan.lists(route) == announced.has(route) }
+  prove every route: Announcement {
+    exposed.has(route) == (plan.lists(route) and verdict_under(published, route) == :not_found)
+  }
+
+  prove is_setting(plan, holdings, published, additions, withdrawals, exposed)
+  proof whole_plan_spares(plan, holdings, published, additions, withdrawals, exposed)
+  made = Changeover {
+    plan,
+    steps: steps.cut(additions, withdrawals, exposed, step_size),
+    left_alone,
+    warnings: warnings.find(Set.of(seen).difference(announced), before, after, withdrawals),
+    opened: warnings.find_opened(withdrawals, after),
+  }
+
+  spec all = changes.in_sequence(additions, withdrawals)
+  prove steps.have_distinct_tops(additions)
+  prove steps.end_when_spared(made.steps, additions, exposed, step_size)
+  proof steps_are_safe_and_small(
+    made, holdings, published, additions, withdrawals, exposed, step_size,
+  )
+  proof steps_are_safe_midway(made, holdings, published, additions, withdrawals, exposed)
+  proof sequence_has(additions, withdrawals)
+  proof published_after(published, additions, withdrawals, all.size)
+  prove all[..all.size] == joined(made.steps)
+  prove made.ends_at_plan(published)
+  prove every route: Announcement {
+    after.expected(route) == verdict_under(applied(published, joined(made.steps)), route)
+  } by {
+    same_verdicts(
+      made.plan.authorizations + made.left_alone,
+      applied(published, joined(made.steps)),
+      route,
+    )
+  }
+
+  proof warnings_are_complete(made, published, seen, additions, withdrawals)
+  proof openings_are_complete(made, published, additions, withdrawals)
+  made
+}
