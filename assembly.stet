@@ -12,10 +12,7 @@ fn plan_for(holdings: [Prefix], announced: Set<Announcement>) -> Plan {
     result.uncovered.has(route) == (announced.has(route) and not is_held(holdings, route.prefix))
   }
 
-  claim every roa in result.authorizations { is_held(holdings, roa.prefix) }
-  claim every roa in result.authorizations { roa.origin != 0 }
-  claim result.is_smallest()
-  claim result.is_in_order()
+  claim result.keeps_promises(holdings)
 
   held = Holdings.new(holdings)
   inside = announced.filter(route => held.contains(route.prefix))
@@ -37,16 +34,8 @@ fn changeover_for(
 ) -> Changeover {
   proved require routes.can_be_admitted(announced)
   claim result.plan == plan_for(holdings, announced)
-  claim result.is_safe(published)
-  claim result.is_safe_midway(published)
+  claim result.keeps_promises(holdings, origins, published, seen)
   claim result.has_steps_of(step_size, published)
-  claim result.makes_due_changes(holdings, origins, published)
-  claim result.ends_at_plan(published)
-  claim result.warns_exactly(published, seen)
-  claim result.warns_of_every_drop(published, seen)
-  claim result.opens_exactly(published)
-  claim result.hides_no_opening(published)
-  claim result.is_in_order()
 
   // The changes don't depend on the step size.
   claim {

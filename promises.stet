@@ -3,6 +3,43 @@
 
 part of roa
 
+// Every origin was looked up, and the plan is exact for the answers, wherever the lookup got them.
+// So the routes that the plan lists are just those that the lookup did.
+spec fn Plan.is_exact_for_lookups(self, holdings: [Prefix], origins: [Origin]) -> Bool {
+  (every origin in origins { look_up_one(origin) called }) and every route: Announcement {
+    @admits(route) == (was_listed(route) and is_held(holdings, route.prefix))
+      and @uncovered.has(route) == (was_listed(route) and not is_held(holdings, route.prefix))
+  }
+}
+
+// The rest of what's promised of every plan. One that had an authorization for AS0 would tell
+// validators not to route a block.
+spec fn Plan.keeps_promises(self, holdings: [Prefix]) -> Bool {
+  @is_smallest()
+    and @is_in_order()
+    and every roa in @authorizations { roa.origin != 0 and is_held(holdings, roa.prefix) }
+}
+
+// What's promised of every changeover, whatever its step size.
+spec fn Changeover.keeps_promises(
+  self,
+  holdings: [Prefix],
+  origins: [Origin],
+  published: [Authorization],
+  seen: [Announcement],
+) -> Bool {
+  @plan.keeps_promises(holdings)
+    and @is_safe(published)
+    and @is_safe_midway(published)
+    and @makes_due_changes(holdings, origins, published)
+    and @ends_at_plan(published)
+    and @warns_exactly(published, seen)
+    and @warns_of_every_drop(published, seen)
+    and @opens_exactly(published)
+    and @hides_no_opening(published)
+    and @is_in_order()
+}
+
 // No shorter list of authorizations admits the same announcements.
 pub spec fn Plan.is_smallest(self) -> Bool {
   every rival: List<Authorization> {

@@ -64,16 +64,10 @@ pub fn minimize<E>(
   origins: [Origin],
   announced_by: readonly fn(Origin) -> List<Prefix> fails E,
 ) -> Plan fails ZeroOrigin | E {
-  // The plan is exact for the answers that the lookup gave, wherever it got them.
-  claim if succeeds {
-    every route: Announcement {
-      result.admits(route) == (was_listed(route) and is_held(holdings, route.prefix))
-        and result.uncovered.has(route)
-          == (was_listed(route) and not is_held(holdings, route.prefix))
-    }
-  }
+  claim if succeeds { result.is_exact_for_lookups(holdings, origins) }
+  claim if succeeds { result.keeps_promises(holdings) }
 
-  // The same, in a caller's own terms, for a lookup that depends only on the origin.
+  // The plan is also exact in a caller's own terms, if the lookup depends only on the origin.
   claim if succeeds {
     every route: Announcement {
       is_announced = origins.has(route.origin) and announced_by(route.origin).has(route.prefix)
@@ -82,29 +76,15 @@ pub fn minimize<E>(
     }
   }
 
-  claim if succeeds { result.is_smallest() }
-  claim if succeeds { result.is_in_order() }
-  claim if succeeds {
-    every roa in result.authorizations { is_held(holdings, roa.prefix) }
-  }
-
-  // Publishing the plan never tells validators not to route a block.
-  claim if succeeds {
-    every roa in result.authorizations { roa.origin != 0 }
-  }
-
   claim fails == (origins.has(0) or look_up_one failed _)
   claim if origins.has(0) { fails ZeroOrigin }
   claim before look_up_one(origin, _) { not origins.has(0) and may_look_up(origins, origin) }
-  claim if succeeds {
-    every origin in origins { look_up_one(origin) called }
-  }
 
   if origins.has(0) { fail ZeroOrigin {} }
   announced = look_up_all(origins, announced_by)
 
-  // The second claim calls the lookup, so it needs those calls to return. Only `stet add`, which
-  // proves it for an arbitrary lookup, needs this step, so keep it if `--prune` takes it out.
+  // One claim calls the lookup, so it needs those calls to return. Only `stet add`, which proves it
+  // for an arbitrary lookup, needs this step, so keep it if `--prune` takes it out.
   prove every origin in origins { announced_by(origin) returns _ }
   plan_for(holdings, announced)
 }
@@ -157,43 +137,13 @@ pub fn changeover<E>(
   published: [Authorization],
   seen: [Announcement],
 ) -> Changeover fails ZeroOrigin | E {
-  // The plan is exact for the answers that the lookup gave. So in the claims below, the routes that
-  // the plan lists are just those that the lookup did.
-  claim if succeeds {
-    every route: Announcement {
-      result.plan.admits(route) == (was_listed(route) and is_held(holdings, route.prefix))
-        and result.plan.uncovered.has(route)
-          == (was_listed(route) and not is_held(holdings, route.prefix))
-    }
-  }
-
-  claim if succeeds {
-    result.plan.is_smallest() and every roa in result.plan.authorizations {
-      roa.origin != 0 and is_held(holdings, roa.prefix)
-    }
-  }
-
-  claim if succeeds {
-    result.is_safe(published) and result.has_small_steps(published)
-  }
-
-  claim if succeeds { result.is_safe_midway(published) }
-  claim if succeeds { result.makes_due_changes(holdings, origins, published) }
-  claim if succeeds { result.ends_at_plan(published) }
-  claim if succeeds { result.warns_exactly(published, seen) }
-  claim if succeeds { result.warns_of_every_drop(published, seen) }
-  claim if succeeds {
-    result.opens_exactly(published) and result.hides_no_opening(published)
-  }
-
-  claim if succeeds { result.is_in_order() }
+  claim if succeeds { result.plan.is_exact_for_lookups(holdings, origins) }
+  claim if succeeds { result.keeps_promises(holdings, origins, published, seen) }
+  claim if succeeds { result.has_small_steps(published) }
 
   claim fails == (origins.has(0) or look_up_one failed _)
   claim if origins.has(0) { fails ZeroOrigin }
   claim before look_up_one(origin, _) { not origins.has(0) and may_look_up(origins, origin) }
-  claim if succeeds {
-    every origin in origins { look_up_one(origin) called }
-  }
 
   if origins.has(0) { fail ZeroOrigin {} }
   changeover_for(holdings, origins, look_up_all(origins, announced_by), published, seen, 1)
@@ -214,43 +164,18 @@ pub fn changeover_with_step_size<E>(
   seen: [Announcement],
   step_size: Int,
 ) -> Changeover fails ZeroOrigin | BadStepSize | E {
-  claim if succeeds {
-    every route: Announcement {
-      result.plan.admits(route) == (was_listed(route) and is_held(holdings, route.prefix))
-        and result.plan.uncovered.has(route)
-          == (was_listed(route) and not is_held(holdings, route.prefix))
-    }
-  }
-
-  claim if succeeds {
-    result.plan.is_smallest() and every roa in result.plan.authorizations {
-      roa.origin != 0 and is_held(holdings, roa.prefix)
-    }
-  }
-
-  claim if succeeds { result.is_safe(published) }
-  claim if succeeds { result.is_safe_midway(published) }
+  // These are `changeover`'s claims, in the same order, except where they name the size.
+  claim if succeeds { result.plan.is_exact_for_lookups(holdings, origins) }
+  claim if succeeds { result.keeps_promises(holdings, origins, published, seen) }
   claim if succeeds { result.has_steps_of(step_size, published) }
-  claim if succeeds { result.makes_due_changes(holdings, origins, published) }
-  claim if succeeds { result.ends_at_plan(published) }
-  claim if succeeds { result.warns_exactly(published, seen) }
-  claim if succeeds { result.warns_of_every_drop(published, seen) }
-  claim if succeeds {
-    result.opens_exactly(published) and result.hides_no_opening(published)
-  }
-
-  claim if succeeds { result.is_in_order() }
 
   claim fails == (origins.has(0) or step_size < 1 or look_up_one failed _)
   claim if origins.has(0) { fails ZeroOrigin }
-  claim if step_size < 1 and not origins.has(0) { fails BadStepSize { size } and size == step_size }
   claim before look_up_one(origin, _) {
     not origins.has(0) and step_size >= 1 and may_look_up(origins, origin)
   }
 
-  claim if succeeds {
-    every origin in origins { look_up_one(origin) called }
-  }
+  claim if step_size < 1 and not origins.has(0) { fails BadStepSize { size } and size == step_size }
 
   if origins.has(0) { fail ZeroOrigin {} }
   if step_size < 1 { fail BadStepSize { size: step_size } }
