@@ -18,57 +18,20 @@ pub fn plan_from_table(holdings: [Prefix], table: Map<Origin, List<Prefix>>) -> 
   // A forged route never looks valid.
   claim if succeeds {
     every route: Announcement {
-      if result.admits(route) {
-        table.get(route.origin) is some(blocks) and blocks.has(route.prefix)
-      }
+      if result.admits(route) { is_in(table, route) }
     }
   }
 
   // A live route is never made invalid without a word.
   claim if succeeds {
     every route: Announcement {
-      if table.get(route.origin) is some(blocks) and blocks.has(route.prefix) {
-        result.admits(route) != result.uncovered.has(route)
-      }
+      if is_in(table, route) { result.admits(route) != result.uncovered.has(route) }
     }
   }
 
   claim never panics
 
   roa.minimize(holdings, table.keys(), origin => table.get(origin) else [])
-}
-
-// `minimize`'s own claims only see the lookups that go through its helper. These see every call
-// that reaches the caller's lookup, here one that fails for an origin that isn't in its table.
-pub fn plan_from_partial_table(
-  holdings: [Prefix],
-  origins: [Origin],
-  table: Map<Origin, List<Prefix>>,
-) -> Plan {
-  // Each of the caller's origins is looked up once, and no other is.
-  claim before look_up(_, origin) { origins.has(origin) and look_up(_, origin) never called }
-  claim if succeeds {
-    every origin in origins { look_up(_, origin) called }
-  }
-
-  // They're looked up in the order given.
-  claim before look_up(_, origin) {
-    every at in 0..origins.size {
-      if not origins[..=at].has(origin) { look_up(_, origins[at]) called }
-    }
-  }
-
-  // Origin 0 is refused before any lookup, with a failure that nothing else gives.
-  claim (fails ZeroOrigin) == origins.has(0)
-  claim before look_up(_, _) { not origins.has(0) }
-
-  // A lookup's failure is never hidden behind a partial plan, or made up. It's the last lookup, and
-  // it reaches the caller unchanged.
-  claim fails == (origins.has(0) or look_up failed _)
-  claim before look_up(_, _) { look_up never failed }
-  claim if fails NoRoutes(problem) { look_up failed problem }
-
-  roa.minimize(holdings, origins, origin => look_up(table, origin))
 }
 
 // The harms that an operator is spared in a changeover, for any table of routes.
@@ -79,18 +42,9 @@ pub fn changeover_from_table(
   seen: [Announcement],
 ) -> Changeover fails ZeroOrigin {
   claim fails == table.has(0)
+  claim if succeeds { drops_no_live_route(result, table, published) }
 
-  // No step takes a live route offline.
-  claim if succeeds {
-    every n in 0..result.steps.size {
-      now = applied(published, joined(result.steps[..n + 1]))
-      every route: Announcement {
-        if is_in(table, route) and not is_dropped(published, route) { not is_dropped(now, route) }
-      }
-    }
-  }
-
-  // Nor is anyone else's route cut off without a word.
+  // Nobody else's route is cut off without a word.
   claim if succeeds {
     now = applied(published, joined(result.steps))
     every route in seen {
@@ -114,6 +68,8 @@ pub fn changeover_from_table(
   made =
     roa.changeover(holdings, table.keys(), origin => table.get(origin) else [], published, seen)
   prove every route: Announcement { made.plan.lists(route) == is_in(table, route) }
+  proof safe_steps_drop_no_live_route(made, table, published)
+  prove made.makes_due_changes(holdings, table.keys(), published)
   spec last = applied(published, joined(made.steps))
   prove every roa in made.plan.authorizations { made.plan.admits(roa.top()) }
   prove every roa in made.plan.authorizations { table.has(roa.origin) }
@@ -167,15 +123,7 @@ pub fn sized_changeover_from_table(
   step_size: Int,
 ) -> Changeover fails ZeroOrigin | BadStepSize {
   claim fails == (table.has(0) or step_size < 1)
-  claim if succeeds {
-    every n in 0..result.steps.size {
-      now = applied(published, joined(result.steps[..n + 1]))
-      every route: Announcement {
-        if is_in(table, route) and not is_dropped(published, route) { not is_dropped(now, route) }
-      }
-    }
-  }
-
+  claim if succeeds { drops_no_live_route(result, table, published) }
   claim never panics
 
   made = roa.changeover_with_step_size(
@@ -187,7 +135,32 @@ pub fn sized_changeover_from_table(
     step_size,
   )
   prove every route: Announcement { made.plan.lists(route) == is_in(table, route) }
+  proof safe_steps_drop_no_live_route(made, table, published)
   made
+}
+
+// No step takes a live route offline.
+pub spec fn drops_no_live_route(
+  made: Changeover,
+  table: Map<Origin, List<Prefix>>,
+  published: [Authorization],
+) -> Bool {
+  every n in 0..made.steps.size {
+    now = applied(published, joined(made.steps[..n + 1]))
+    every route: Announcement {
+      if is_in(table, route) and not is_dropped(published, route) { not is_dropped(now, route) }
+    }
+  }
+}
+
+proof fn safe_steps_drop_no_live_route(
+  made: Changeover,
+  table: Map<Origin, List<Prefix>>,
+  published: [Authorization],
+) {
+  require made.is_safe(published)
+  require every route: Announcement { made.plan.lists(route) == is_in(table, route) }
+  claim drops_no_live_route(made, table, published)
 }
 
 pub spec fn is_in(table: Map<Origin, List<Prefix>>, route: Announcement) -> Bool {
@@ -200,70 +173,63 @@ pub spec fn is_dropped(roas: [Authorization], route: Announcement) -> Bool {
     and not any roa in roas { roa.admits(route) }
 }
 
-// A changeover's lookups and failures are those that `plan_from_partial_table` claims of
-// minimizing.
-pub fn changeover_from_partial_table(
+// Each of the public calls that take a lookup.
+pub type Call = minimize | changeover | changeover_with_step_size(Int)
+
+// The calls' own claims only see the lookups that go through `look_up_one`. These see every one
+// that reaches the caller's lookup, here one that fails for an origin that isn't in its table.
+// They're proved for any `call`, so they're laws of all three.
+pub fn call_with_partial_table(
+  call: Call,
   holdings: [Prefix],
   origins: [Origin],
   table: Map<Origin, List<Prefix>>,
   published: [Authorization],
   seen: [Announcement],
-) -> Changeover {
+) {
+  spec has_bad_size = call is :changeover_with_step_size(size) and size < 1
+
+  // Each of the caller's origins is looked up once, and no other is.
   claim before look_up(_, origin) { origins.has(origin) and look_up(_, origin) never called }
   claim if succeeds {
     every origin in origins { look_up(_, origin) called }
   }
 
+  // They're looked up in the order given.
   claim before look_up(_, origin) {
     every at in 0..origins.size {
       if not origins[..=at].has(origin) { look_up(_, origins[at]) called }
     }
   }
 
+  // Origin 0 and then a bad size are refused before any lookup, each with a failure that nothing
+  // else gives.
   claim (fails ZeroOrigin) == origins.has(0)
-  claim before look_up(_, _) { not origins.has(0) }
-  claim fails == (origins.has(0) or look_up failed _)
+  claim (fails BadStepSize) == (has_bad_size and not origins.has(0))
+  claim before look_up(_, _) { not origins.has(0) and not has_bad_size }
+
+  // A lookup's failure is never hidden behind a partial plan, or made up. It's the last lookup, and
+  // it reaches the caller unchanged.
+  claim fails == (origins.has(0) or has_bad_size or look_up failed _)
   claim before look_up(_, _) { look_up never failed }
   claim if fails NoRoutes(problem) { look_up failed problem }
 
-  roa.changeover(holdings, origins, origin => look_up(table, origin), published, seen)
-}
-
-// So are those of a changeover with a step size, except that a size below 1 is refused.
-pub fn sized_changeover_from_partial_table(
-  holdings: [Prefix],
-  origins: [Origin],
-  table: Map<Origin, List<Prefix>>,
-  published: [Authorization],
-  seen: [Announcement],
-  step_size: Int,
-) -> Changeover {
-  claim before look_up(_, origin) { origins.has(origin) and look_up(_, origin) never called }
-  claim if succeeds {
-    every origin in origins { look_up(_, origin) called }
-  }
-
-  claim before look_up(_, origin) {
-    every at in 0..origins.size {
-      if not origins[..=at].has(origin) { look_up(_, origins[at]) called }
+  match call {
+    :minimize => _ = roa.minimize(holdings, origins, origin => look_up(table, origin))
+    :changeover => {
+      _ = roa.changeover(holdings, origins, origin => look_up(table, origin), published, seen)
+    }
+    :changeover_with_step_size(size) => {
+      _ = roa.changeover_with_step_size(
+        holdings,
+        origins,
+        origin => look_up(table, origin),
+        published,
+        seen,
+        size,
+      )
     }
   }
-
-  claim (fails ZeroOrigin) == origins.has(0)
-  claim (fails BadStepSize) == (step_size < 1 and not origins.has(0))
-  claim before look_up(_, _) { not origins.has(0) and step_size >= 1 }
-  claim fails == (origins.has(0) or step_size < 1 or look_up failed _)
-  claim before look_up(_, _) { look_up never failed }
-  claim if fails NoRoutes(problem) { look_up failed problem }
-
-  roa.changeover_with_step_size(
-    holdings,
-    origins,
-    origin => look_up(table, origin),
-    published,
-    seen,
-    step_size,
-  )
 }
 
 pub data NoRoutes { origin: Origin }
