@@ -49,13 +49,6 @@ fn changeover_for(
   before = Validator.new(published)
   exposed = before.not_found_among(announced)
   after = Validator.new(plan.authorizations + left_alone)
-  prove every route: Announcement { plan.lists(route) == announced.has(route) }
-  prove every route: Announcement {
-    exposed.has(route) == (plan.lists(route) and verdict_under(published, route) == :not_found)
-  }
-
-  prove is_setting(plan, holdings, published, additions, withdrawals, exposed)
-  proof whole_plan_spares(plan, holdings, published, additions, withdrawals, exposed)
   made = Changeover {
     plan,
     steps: steps.cut(additions, withdrawals, exposed, step_size),
@@ -64,28 +57,16 @@ fn changeover_for(
     opened: warnings.find_opened(withdrawals, after),
   }
 
-  spec all = changes.in_sequence(additions, withdrawals)
+  // The rest is proof.
+  prove every route: Announcement { made.plan.lists(route) == announced.has(route) }
+  spec situation = Situation { made, holdings, published, additions, withdrawals, exposed }
   prove steps.have_distinct_tops(additions)
-  prove steps.end_when_spared(made.steps, additions, exposed, step_size)
-  proof steps_are_safe_and_small(
-    made, holdings, published, additions, withdrawals, exposed, step_size,
-  )
-  proof steps_are_safe_midway(made, holdings, published, additions, withdrawals, exposed)
-  proof sequence_has(additions, withdrawals)
-  proof published_after(published, additions, withdrawals, all.size)
-  prove all[..all.size] == joined(made.steps)
-  prove made.ends_at_plan(published)
-  prove every route: Announcement {
-    after.expected(route) == verdict_under(applied(published, joined(made.steps)), route)
-  } by {
-    same_verdicts(
-      made.plan.authorizations + made.left_alone,
-      applied(published, joined(made.steps)),
-      route,
-    )
-  }
-
-  proof warnings_are_complete(made, published, seen, additions, withdrawals)
-  proof openings_are_complete(made, published, additions, withdrawals)
+  proof situation.whole_plan_spares()
+  proof situation.has_each_change()
+  proof situation.steps_are_safe_and_small(step_size)
+  proof situation.steps_are_safe_midway()
+  proof situation.steps_end_at_plan()
+  proof situation.warnings_are_complete(seen)
+  proof situation.openings_are_complete()
   made
 }

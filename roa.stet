@@ -8,7 +8,7 @@ must be proved
 must only panic explicitly
 must terminate
 
-part assembly, promises, proofs/changeover, proofs/warnings
+part assembly, promises, proofs/situation, proofs/changeover, proofs/warnings
 
 import ./changes { Difference, applied }
 import ./cover { smallest_cover }

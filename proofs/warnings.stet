@@ -3,95 +3,45 @@
 
 part of roa
 
-// The additions are the plan's, and the withdrawals are published, outside the plan and in order.
-spec fn lead_to_plan(
-  plan: Plan,
-  published: [Authorization],
-  additions: [Authorization],
-  withdrawals: [Authorization],
-) -> Bool {
-  (every roa in additions { plan.authorizations.has(roa) })
-    and (every roa in withdrawals { published.has(roa) and not plan.authorizations.has(roa) })
-    and changes.are_inner_first(withdrawals)
-}
-
-spec fn verdict_after(
-  published: [Authorization],
-  additions: [Authorization],
-  withdrawals: [Authorization],
-  count: Int,
-  route: Announcement,
-) -> Verdict {
-  require 0 <= count <= additions.size + withdrawals.size
-
-  verdict_under(applied(published, changes.in_sequence(additions, withdrawals)[..count]), route)
-}
-
 // The worst verdict that a warning gives, or the route's only one if it gets no warning.
-spec fn worst_for(
-  published: [Authorization],
-  additions: [Authorization],
-  withdrawals: [Authorization],
-  route: Announcement,
-) -> Verdict {
-  before = verdict_under(published, route)
-  after = verdict_under(applied(published, changes.in_sequence(additions, withdrawals)), route)
-  if before == after { before } else { warnings.worst_between(before, after, withdrawals, route) }
+spec fn Situation.worst_for(self, route: Announcement) -> Verdict {
+  before = verdict_under(@published, route)
+  after = verdict_under(@at_end(), route)
+  if before == after { before } else { warnings.worst_between(before, after, @withdrawals, route) }
 }
 
 // Whatever admits someone else's route at the end was there all along.
-proof fn valid_throughout(
-  plan: Plan,
-  published: [Authorization],
-  additions: [Authorization],
-  withdrawals: [Authorization],
-  count: Int,
-  route: Announcement,
-) {
-  require lead_to_plan(plan, published, additions, withdrawals), not plan.lists(route)
-  require 0 <= count <= additions.size + withdrawals.size
-
-  spec total = additions.size + withdrawals.size
-  claim if verdict_after(published, additions, withdrawals, total, route) == :valid {
-    verdict_after(published, additions, withdrawals, count, route) == :valid
+proof fn Situation.valid_throughout(self, count: Int, route: Announcement) {
+  require 0 <= count <= @all().size, not @made.plan.lists(route)
+  claim if verdict_under(@at_end(), route) == :valid {
+    verdict_under(@after(count), route) == :valid
   }
 
-  published_after(published, additions, withdrawals, total)
-  published_after(published, additions, withdrawals, count)
-  prove every roa in additions { not roa.admits(route) }
+  @published_at_end()
+  @published_after(count)
+  prove every roa in @additions { not roa.admits(route) }
 }
 
 // A route that ends as not found is only ever covered by what's still to be withdrawn.
-proof fn covered_by_what_remains(
-  plan: Plan,
-  published: [Authorization],
-  additions: [Authorization],
-  withdrawals: [Authorization],
-  count: Int,
-  route: Announcement,
-) {
-  require lead_to_plan(plan, published, additions, withdrawals)
-  require 0 <= count <= additions.size + withdrawals.size
+proof fn Situation.covered_by_what_remains(self, count: Int, route: Announcement) {
+  require 0 <= count <= @all().size
 
-  spec total = additions.size + withdrawals.size
-  spec remaining = withdrawals[max(count - additions.size, 0)..]
-  claim if verdict_after(published, additions, withdrawals, total, route) == :not_found {
-    verdict_after(published, additions, withdrawals, count, route)
-      == verdict_under(remaining, route)
+  spec remaining = @withdrawals[max(count - @additions.size, 0)..]
+  claim if verdict_under(@at_end(), route) == :not_found {
+    verdict_under(@after(count), route) == verdict_under(remaining, route)
   }
 
-  published_after(published, additions, withdrawals, total)
-  published_after(published, additions, withdrawals, count)
-  all = changes.in_sequence(additions, withdrawals)
-  gone = withdrawals[..max(count - additions.size, 0)]
+  @published_at_end()
+  @published_after(count)
+  gone = @withdrawals[..max(count - @additions.size, 0)]
   prove every roa: Authorization {
-    remaining.has(roa) == (withdrawals.has(roa) and not gone.has(roa))
+    remaining.has(roa) == (@withdrawals.has(roa) and not gone.has(roa))
   }
 
-  if verdict_after(published, additions, withdrawals, total, route) == :not_found {
-    prove every roa in additions { not roa.prefix.covers(route.prefix) }
-    prove every roa in published { withdrawals.has(roa) or not roa.prefix.covers(route.prefix) }
-    same_verdicts(applied(published, all[..count]), remaining, route)
+  if verdict_under(@at_end(), route) == :not_found {
+    prove every roa in @additions { not roa.prefix.covers(route.prefix) }
+    prove every roa in @published { @withdrawals.has(roa) or not roa.prefix.covers(route.prefix) }
+    same_verdicts(@after(count), remaining, route)
   }
 }
 
@@ -106,129 +56,105 @@ proof fn last_cover_decides(withdrawals: [Authorization], start: Int, route: Ann
   }
 }
 
-proof fn finds_the_worst(
-  plan: Plan,
-  published: [Authorization],
-  additions: [Authorization],
-  withdrawals: [Authorization],
-  route: Announcement,
-) {
-  require lead_to_plan(plan, published, additions, withdrawals), not plan.lists(route)
+proof fn Situation.finds_the_worst(self, route: Announcement) {
+  require not @made.plan.lists(route)
+  claim is_worst(@worst_for(route), @published, @all(), route)
 
-  spec all = changes.in_sequence(additions, withdrawals)
-  spec worst = worst_for(published, additions, withdrawals, route)
-  claim is_worst(worst, published, all, route)
-
-  before = verdict_under(published, route)
-  after = verdict_under(applied(published, all), route)
-  prove all[..all.size] == all
-  prove verdict_under(applied(published, all[..0]), route) == before
-  prove verdict_under(applied(published, all[..all.size]), route) == after
+  total = @all().size
+  before = verdict_under(@published, route)
+  after = verdict_under(@at_end(), route)
+  prove @all()[..total] == @all()
+  prove verdict_under(@after(0), route) == before
+  prove verdict_under(@after(total), route) == after
   if after == :valid {
-    prove every count in 0..=all.size {
-      verdict_under(applied(published, all[..count]), route) == :valid
-    } by {
-      valid_throughout(plan, published, additions, withdrawals, count, route)
+    prove every count in 0..=total { verdict_under(@after(count), route) == :valid } by {
+      @valid_throughout(count, route)
     }
   } else if after == :not_found {
-    covered_by_what_remains(plan, published, additions, withdrawals, 0, route)
-    if warnings.is_stranded(withdrawals, route) {
-      at = warnings.last_cover(withdrawals, route)
+    @covered_by_what_remains(0, route)
+    if warnings.is_stranded(@withdrawals, route) {
+      at = warnings.last_cover(@withdrawals, route)
       prove before != :not_found
-      covered_by_what_remains(plan, published, additions, withdrawals, additions.size + at, route)
-      last_cover_decides(withdrawals, at, route)
-      prove verdict_under(applied(published, all[..additions.size + at]), route) == :invalid
+      @covered_by_what_remains(@additions.size + at, route)
+      last_cover_decides(@withdrawals, at, route)
+      prove verdict_under(@after(@additions.size + at), route) == :invalid
     } else {
-      prove every count in 0..=all.size {
-        verdict_under(applied(published, all[..count]), route) != :invalid
-      } by {
-        covered_by_what_remains(plan, published, additions, withdrawals, count, route)
-        last_cover_decides(withdrawals, max(count - additions.size, 0), route)
+      prove every count in 0..=total { verdict_under(@after(count), route) != :invalid } by {
+        @covered_by_what_remains(count, route)
+        last_cover_decides(@withdrawals, max(count - @additions.size, 0), route)
       }
+
+      prove @worst_for(route) == :not_found
+      prove any count in 0..=total { verdict_under(@after(count), route) == :not_found }
     }
   }
 }
 
-proof fn warnings_are_complete(
-  made: Changeover,
-  published: [Authorization],
-  seen: [Announcement],
-  additions: [Authorization],
-  withdrawals: [Authorization],
-) {
-  spec all = changes.in_sequence(additions, withdrawals)
-
-  require lead_to_plan(made.plan, published, additions, withdrawals), joined(made.steps) == all
+proof fn Situation.warnings_are_complete(self, seen: [Announcement]) {
+  require joined(@made.steps) == @all()
   require every warning: Warning {
-    made.warnings.has(warning)
+    @made.warnings.has(warning)
       == (seen.has(warning.route)
-        and not made.plan.lists(warning.route)
-        and warning.before == verdict_under(published, warning.route)
-        and warning.after == verdict_under(applied(published, all), warning.route)
+        and not @made.plan.lists(warning.route)
+        and warning.before == verdict_under(@published, warning.route)
+        and warning.after == verdict_under(@at_end(), warning.route)
         and warning.before != warning.after
-        and warning.worst == worst_for(published, additions, withdrawals, warning.route))
+        and warning.worst == @worst_for(warning.route))
   }
 
-  claim made.warns_exactly(published, seen)
-  claim made.warns_of_every_drop(published, seen)
+  claim @made.warns_exactly(@published, seen)
+  claim @made.warns_of_every_drop(@published, seen)
 
   prove every warning: Warning {
-    if not made.plan.lists(warning.route) {
-      is_worst(warning.worst, published, all, warning.route)
-        == (warning.worst == worst_for(published, additions, withdrawals, warning.route))
+    if not @made.plan.lists(warning.route) {
+      is_worst(warning.worst, @published, @all(), warning.route)
+        == (warning.worst == @worst_for(warning.route))
     }
   } by {
-    finds_the_worst(made.plan, published, additions, withdrawals, warning.route)
+    @finds_the_worst(warning.route)
   }
 
   prove every route in seen {
-    every count in 0..=all.size {
-      if not made.plan.lists(route)
-          and verdict_under(published, route) != :invalid
-          and verdict_under(applied(published, all[..count]), route) == :invalid {
-        any warning in made.warnings { warning.route == route and warning.worst == :invalid }
+    every count in 0..=@all().size {
+      if not @made.plan.lists(route)
+          and verdict_under(@published, route) != :invalid
+          and verdict_under(@after(count), route) == :invalid {
+        any warning in @made.warnings { warning.route == route and warning.worst == :invalid }
       }
     }
   } by {
-    finds_the_worst(made.plan, published, additions, withdrawals, route)
-    before = verdict_under(published, route)
-    after = verdict_under(applied(published, all), route)
-    prove made.warnings.has(Warning { route, before, after, worst: :invalid })
+    @finds_the_worst(route)
+    before = verdict_under(@published, route)
+    after = verdict_under(@at_end(), route)
+    prove @made.warnings.has(Warning { route, before, after, worst: :invalid })
   }
 }
 
-proof fn openings_are_complete(
-  made: Changeover,
-  published: [Authorization],
-  additions: [Authorization],
-  withdrawals: [Authorization],
-) {
-  spec all = changes.in_sequence(additions, withdrawals)
-  spec last = applied(published, all)
+proof fn Situation.openings_are_complete(self) {
+  spec last = @at_end()
 
-  require lead_to_plan(made.plan, published, additions, withdrawals), joined(made.steps) == all
+  require joined(@made.steps) == @all()
   require every block: Prefix {
-    made.opened.has(block) == any roa in withdrawals {
+    @made.opened.has(block) == any roa in @withdrawals {
       roa.prefix == block and verdict_under(last, roa.top()) == :not_found
     }
   }
 
-  claim made.opens_exactly(published)
-  claim made.hides_no_opening(published)
+  claim @made.opens_exactly(@published)
+  claim @made.hides_no_opening(@published)
 
-  sequence_has(additions, withdrawals)
-  published_after(published, additions, withdrawals, all.size)
-  prove all[..all.size] == all
-  prove every roa in published { last.has(roa) or withdrawals.has(roa) }
-  prove every roa in withdrawals {
+  @has_each_change()
+  @published_at_end()
+  prove every roa in @published { last.has(roa) or @withdrawals.has(roa) }
+  prove every roa in @withdrawals {
     (verdict_under(last, roa.top()) == :not_found)
       == not any other in last { other.prefix.covers(roa.prefix) }
   }
 
-  prove every roa in published {
+  prove every roa in @published {
     every route: Announcement {
       if roa.prefix.covers(route.prefix) and verdict_under(last, route) == :not_found {
-        made.opened.has(roa.prefix)
+        @made.opened.has(roa.prefix)
       }
     }
   } by {
