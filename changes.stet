@@ -78,10 +78,7 @@ fn by_origin(roas: Set<Authorization>) -> List<Authorization> {
   claim every roa: Authorization { result.has(roa) == roas.has(roa) }
   claim are_by_origin(result)
 
-  roas.keys().sorted_by(roa => {
-    block = roa.prefix
-    (roa.origin, Int(block.family), block.address, block.length, roa.max_length)
-  })
+  roas.keys().sorted_by(roa => (roa.origin, roa.prefix.sort_key(), roa.max_length))
 }
 
 // The order is IPv4 before IPv6, then by last address, longest prefix, origin and maximum length.

@@ -16,7 +16,7 @@ type Entry { block: Prefix, shorter: Int }
 pub fn Index.new(blocks: Set<Prefix>) -> Index {
   claim every block: Prefix { result.has(block) == blocks.has(block) }
 
-  in_order = sorted(blocks)
+  in_order = prefix.sorted(blocks)
   var entries = List<Entry>()
   for at, block in in_order {
     invariant entries.size == at and every done in 0..at { entries[done].block == in_order[done] }
@@ -41,18 +41,6 @@ pub spec fn Index.has(self, block: Prefix) -> Bool {
   any entry in @entries { entry.block == block }
 }
 
-pub fn sorted(blocks: Set<Prefix>) -> List<Prefix> {
-  claim every block: Prefix { result.has(block) == blocks.has(block) }
-  claim prefix.are_in_order(result)
-
-  blocks.keys().sorted_by(sort_key)
-}
-
-// In this order, a block is followed at once by all those inside it.
-fn sort_key(block: Prefix) -> (Int, u64, u64, Int) {
-  (Int(block.family), block.address.high, block.address.low, block.length)
-}
-
 // Returns the blocks that cover `wanted`.
 pub fn Index.covering(self, wanted: Prefix) -> List<Prefix> {
   claim every block: Prefix { result.has(block) == (@has(block) and block.covers(wanted)) }
@@ -60,7 +48,7 @@ pub fn Index.covering(self, wanted: Prefix) -> List<Prefix> {
   var found = List<Prefix>()
 
   // Whatever is between a cover and `wanted` is inside that cover, so no link passes over one.
-  var at = @entries.partition_point(entry => sort_key(entry.block) <= sort_key(wanted)) - 1
+  var at = @entries.partition_point(entry => entry.block.sort_key() <= wanted.sort_key()) - 1
   spec last = at
   prove every i in 0..@entries.size { (i <= last) == not precedes(wanted, @entries[i].block) }
 

@@ -1,4 +1,5 @@
-// Blocks of IPv4 and IPv6 addresses, and the bit logic that says when one covers another.
+// Blocks of IPv4 and IPv6 addresses, their order, and the bit logic that says when one covers
+// another.
 
 part proofs/prefix
 
@@ -175,6 +176,33 @@ internal fn Prefix.halves(self) -> (Prefix, Prefix)? {
   lower = Prefix { family: @family, address: @address, length: @length + 1 }
   upper = Prefix { family: @family, address: @address.bit_or(next_bit), length: @length + 1 }
   (lower, upper)
+}
+
+// Prefixes sort by this, into the order of `precedes`.
+internal fn Prefix.sort_key(self) -> (Int, u64, u64, Int) {
+  (Int(@family), @address.high, @address.low, @length)
+}
+
+pub fn sorted(blocks: Set<Prefix>) -> List<Prefix> {
+  claim every block: Prefix { result.has(block) == blocks.has(block) }
+  claim are_in_order(result)
+
+  blocks.keys().sorted_by(block => block.sort_key())
+}
+
+// The order is IPv4 before IPv6, then by address and length. So a block is followed at once by all
+// those inside it.
+pub spec fn precedes(a: Prefix, b: Prefix) -> Bool {
+  if a.family != b.family { return a.family == :v4 }
+  if a.address != b.address { return a.address.value() < b.address.value() }
+  a.length < b.length
+}
+
+// Nothing precedes itself, so a list that's in this order has no repeats.
+pub spec fn are_in_order(blocks: [Prefix]) -> Bool {
+  every j in 0..blocks.size {
+    every i in 0..j { precedes(blocks[i], blocks[j]) }
+  }
 }
 
 // The address as std writes it, which for IPv6 is by RFC 5952, and then a slash and the length.

@@ -1,6 +1,6 @@
 // Announcements, and the authorizations that make them valid.
 
-import ./prefix { Length, Prefix, start_alike }
+import ./prefix { Length, Prefix, precedes, start_alike }
 
 // An autonomous system's number.
 pub type Origin = u32
@@ -123,16 +123,10 @@ pub spec fn admit_exactly(roas: [Authorization], announced: Set<Announcement>) -
   }
 }
 
-// The order is by origin, then IPv4 before IPv6, then by address, with a block before those inside
-// it. Nothing comes before itself, so a list that's in this order has no repeats.
+// The order is by origin, and then by prefix. Nothing comes before itself, so a list that's in this
+// order has no repeats.
 pub spec fn comes_before(a: Announcement, b: Announcement) -> Bool {
-  if a.origin != b.origin { return a.origin < b.origin }
-  if a.prefix.family != b.prefix.family { return a.prefix.family == :v4 }
-  if a.prefix.address != b.prefix.address {
-    return a.prefix.address.value() < b.prefix.address.value()
-  }
-
-  a.prefix.length < b.prefix.length
+  if a.origin != b.origin { a.origin < b.origin } else { precedes(a.prefix, b.prefix) }
 }
 
 pub spec fn are_in_order(listed: [Announcement]) -> Bool {
@@ -157,9 +151,7 @@ pub fn sorted(announced: Set<Announcement>) -> List<Announcement> {
   claim result.all_distinct(route => route)
   claim are_in_order(result)
 
-  announced.keys().sorted_by(
-    route => (route.origin, Int(route.prefix.family), route.prefix.address, route.prefix.length)
-  )
+  announced.keys().sorted_by(route => (route.origin, route.prefix.sort_key()))
 }
 
 internal fn Announcement.parent(self) -> Announcement? {

@@ -156,5 +156,5 @@ pub fn find_opened(withdrawals: [Authorization], last: Validator) -> List<Prefix
     blocks.has(block) == any roa in bare { roa.prefix == block }
   }
 
-  index.sorted(set_of(blocks))
+  prefix.sorted(set_of(blocks))
 }

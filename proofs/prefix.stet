@@ -32,20 +32,7 @@ pub proof fn is_in_one_half(whole: Prefix, inner: Prefix) {
   next_bit_chooses(whole.address, inner.address, whole.length)
 }
 
-// The order is IPv4 before IPv6, then by address, with a block before those inside it.
-pub spec fn precedes(a: Prefix, b: Prefix) -> Bool {
-  if a.family != b.family { return a.family == :v4 }
-  if a.address != b.address { return is_lower(a.address, b.address) }
-  a.length < b.length
-}
-
-// Nothing precedes itself, so a list that's in this order has no repeats.
-pub spec fn are_in_order(blocks: [Prefix]) -> Bool {
-  every j in 0..blocks.size {
-    every i in 0..j { precedes(blocks[i], blocks[j]) }
-  }
-}
-
+// This is `a.value() < b.value()`, word by word, as a proof by bits needs it.
 spec fn is_lower(a: U128, b: U128) -> Bool {
   a.high < b.high or (a.high == b.high and a.low < b.low)
 }
