@@ -10,10 +10,9 @@
 part proofs/steps
 
 import ./changes { Change }
-import ./index { Index }
+import ./positions { Positions }
 import ./prefix { Prefix }
 import ./routes { Announcement, Authorization }
-import ./sets { set_of }
 import ./validator { verdict_under }
 
 // `exposed` has the announcements that are not found before the first step.
@@ -148,7 +147,8 @@ fn find_waits(additions: [Authorization], exposed: [Announcement]) -> List<Int> 
     }
   }
 
-  positions = Positions.new(additions)
+  arriving = Positions.new(additions)
+  tops = Tops.new(additions)
   var waits_for = List.filled(additions.size, 0)
   for at, route in exposed {
     invariant if have_distinct_tops(additions) {
@@ -157,77 +157,66 @@ fn find_waits(additions: [Authorization], exposed: [Announcement]) -> List<Int> 
       }
     }
 
-    (covered_at, admitted_at) = positions.firsts(route)
-    if covered_at < admitted_at {
-      waits_for[covered_at] = max(waits_for[covered_at], admitted_at)
+    covers = arriving.covers_of(route.prefix)
+    admitted_at = tops.first_to_admit(route, covers.blocks)
+    prove if have_distinct_tops(additions) {
+      every count in 0..=additions.size {
+        (verdict_under(additions[..count], route) == :invalid)
+          == (covers.first < count <= admitted_at)
+      }
+    }
+
+    if covers.first < admitted_at {
+      waits_for[covers.first] = max(waits_for[covers.first], admitted_at)
     }
   }
 
   waits_for
 }
 
-// Where each block first comes among the additions, and where it comes with each origin.
-type Positions {
-  additions: [Authorization],
-  blocks: Index,
-  of_block: Map<Prefix, Int>,
-  of_top: Map<Announcement, Int>,
-}
-  claim are_positions(@of_block, @of_top, @additions)
-  claim every block: Prefix { @blocks.has(block) == @of_block.has(block) }
+// Where each origin and prefix comes among the additions.
+type Tops { additions: [Authorization], positions: Map<Announcement, Int> }
+  claim are_tops(@positions, @additions)
 
-fn Positions.new(additions: [Authorization]) -> Positions {
+fn Tops.new(additions: [Authorization]) -> Tops {
   claim result.additions == additions
 
-  var of_block = Map<Prefix, Int>(), of_top = Map<Announcement, Int>()
+  var positions = Map<Announcement, Int>()
   for at, roa in additions {
-    invariant are_positions(of_block, of_top, additions[..at])
+    invariant are_tops(positions, additions[..at])
 
-    if not of_block.has(roa.prefix) { of_block[roa.prefix] = at }
-    of_top[roa.top()] = at
+    positions[roa.top()] = at
   }
 
-  Positions { additions, blocks: Index.new(set_of(of_block.keys())), of_block, of_top }
+  Tops { additions, positions }
 }
 
-// The positions of the first addition that covers the route, and of the first that admits it. Each
-// is the number of additions if there's none.
-fn Positions.firsts(self, route: Announcement) -> (Int, Int) {
-  claim 0 <= result.0 <= @additions.size and 0 <= result.1 <= @additions.size
+// The position of the first addition that admits the route and has one of these prefixes, or the
+// number of additions if there's none.
+fn Tops.first_to_admit(self, route: Announcement, blocks: [Prefix]) -> Int {
+  claim 0 <= result <= @additions.size
+  claim result == @additions.size or @additions[result].admits(route)
   claim if have_distinct_tops(@additions) {
-    every count in 0..=@additions.size {
-      (verdict_under(@additions[..count], route) == :invalid) == (result.0 < count <= result.1)
+    every at in 0..result {
+      not (blocks.has(@additions[at].prefix) and @additions[at].admits(route))
     }
   }
 
-  covers = @blocks.covering(route.prefix)
-  var covered_at = @additions.size, admitted_at = @additions.size
-  for done, block in covers {
-    invariant 0 <= covered_at <= @additions.size and 0 <= admitted_at <= @additions.size
-    invariant covered_at == @additions.size or @additions[covered_at].prefix.covers(route.prefix)
-    invariant admitted_at == @additions.size or @additions[admitted_at].admits(route)
-    invariant every i in 0..@additions.size {
-      if have_distinct_tops(@additions) and covers[..done].has(@additions[i].prefix) {
-        covered_at <= i and (admitted_at <= i or not @additions[i].admits(route))
+  var first = @additions.size
+  for done, block in blocks {
+    invariant 0 <= first <= @additions.size
+    invariant first == @additions.size or @additions[first].admits(route)
+    invariant every at in 0..first {
+      if have_distinct_tops(@additions) and blocks[..done].has(@additions[at].prefix) {
+        not @additions[at].admits(route)
       }
     }
 
-    covered_at = min(covered_at, @of_block[block])
     top = Announcement { origin: route.origin, prefix: block }
-    if @of_top.get(top) is some(at) and @additions[at].admits(route) {
-      admitted_at = min(admitted_at, at)
-    }
+    if @positions.get(top) is some(at) and @additions[at].admits(route) { first = min(first, at) }
   }
 
-  prove if have_distinct_tops(@additions) {
-    every i in 0..covered_at { not @additions[i].prefix.covers(route.prefix) }
-  }
-
-  prove if have_distinct_tops(@additions) {
-    every i in 0..admitted_at { not @additions[i].admits(route) }
-  }
-
-  (covered_at, admitted_at)
+  first
 }
 
 pub spec fn have_distinct_tops(roas: [Authorization]) -> Bool {

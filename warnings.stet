@@ -1,6 +1,6 @@
 // What a changeover exposes: the routes whose verdicts it changes, and the prefixes that it opens.
 
-import ./index { Index }
+import ./positions { Positions }
 import ./prefix { Prefix }
 import ./routes { Announcement, Authorization }
 import ./sets { set_of }
@@ -26,7 +26,7 @@ pub fn find(
 
   claim are_in_order(result)
 
-  leaving = Withdrawals.new(withdrawals)
+  leaving = Positions.new(withdrawals)
   in_order = routes.sorted(watched)
   var found = List<Warning>()
   for at, route in in_order {
@@ -40,7 +40,7 @@ pub fn find(
     before = first.verdict(route)
     after = last.verdict(route)
     if before == after { continue }
-    is_dropped = before == :invalid or after == :invalid or leaving.strands(route)
+    is_dropped = before == :invalid or after == :invalid or strands(leaving, route)
     worst: Verdict = if is_dropped { :invalid } else { :not_found }
     found.push(Warning { route, before, after, worst })
   }
@@ -87,46 +87,13 @@ pub spec fn last_cover(roas: [Authorization], route: Announcement) -> Int {
   last_cover(roas[..roas.size - 1], route)
 }
 
-// Where each block last comes among the withdrawals.
-type Withdrawals { roas: [Authorization], blocks: Index, last_at: Map<Prefix, Int> }
-  claim are_last_positions(@last_at, @roas)
-  claim every block: Prefix { @blocks.has(block) == @last_at.has(block) }
+// `leaving` has the withdrawals' positions.
+fn strands(leaving: Positions, route: Announcement) -> Bool {
+  claim result == is_stranded(leaving.roas, route)
 
-spec fn are_last_positions(last_at: Map<Prefix, Int>, roas: [Authorization]) -> Bool {
-  (every block, at in last_at { 0 <= at < roas.size and roas[at].prefix == block })
-    and every at in 0..roas.size { last_at.get(roas[at].prefix) is some(last) and at <= last }
-}
-
-fn Withdrawals.new(roas: [Authorization]) -> Withdrawals {
-  claim result.roas == roas
-
-  var last_at = Map<Prefix, Int>()
-  for at, roa in roas {
-    invariant are_last_positions(last_at, roas[..at])
-
-    last_at[roa.prefix] = at
-  }
-
-  Withdrawals { roas, blocks: Index.new(set_of(last_at.keys())), last_at }
-}
-
-fn Withdrawals.strands(self, route: Announcement) -> Bool {
-  claim result == is_stranded(@roas, route)
-
-  covers = @blocks.covering(route.prefix)
-  var latest = -1
-  for done, block in covers {
-    invariant -1 <= latest < @roas.size
-    invariant latest == -1 or @roas[latest].prefix.covers(route.prefix)
-    invariant every at in 0..@roas.size {
-      if covers[..done].has(@roas[at].prefix) { at <= latest }
-    }
-
-    latest = max(latest, @last_at[block])
-  }
-
-  prove latest == last_cover(@roas, route)
-  latest >= 0 and not @roas[latest].admits(route)
+  at = leaving.covers_of(route.prefix).last
+  prove at == last_cover(leaving.roas, route)
+  at >= 0 and not leaving.roas[at].admits(route)
 }
 
 // They're sorted by route, and no route comes twice.

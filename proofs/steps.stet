@@ -42,16 +42,7 @@ proof fn withdrawals_end_when_spared(
   prove every n in adding.size..all.size { joined(all[..n]).size >= additions.size }
 }
 
-spec fn are_positions(
-  of_block: Map<Prefix, Int>,
-  of_top: Map<Announcement, Int>,
-  additions: [Authorization],
-) -> Bool {
-  (every block, at in of_block { 0 <= at < additions.size and additions[at].prefix == block })
-    and (every top, at in of_top { 0 <= at < additions.size and additions[at].top() == top })
-    and every at in 0..additions.size {
-      of_block.get(additions[at].prefix) is some(first)
-        and first <= at
-        and of_top.has(additions[at].top())
-    }
+spec fn are_tops(positions: Map<Announcement, Int>, additions: [Authorization]) -> Bool {
+  (every top, at in positions { 0 <= at < additions.size and additions[at].top() == top })
+    and every roa in additions { positions.has(roa.top()) }
 }
