@@ -47,11 +47,11 @@ fn changeover_for(
   Difference { additions, withdrawals, left_alone } =
     Difference.new(holdings, origins, plan.authorizations, published)
   before = Validator.new(published)
-  exposed = before.not_found_among(announced)
+  at_risk = before.not_found_among(announced)
   after = Validator.new(plan.authorizations + left_alone)
   made = Changeover {
     plan,
-    steps: steps.cut(additions, withdrawals, exposed, step_size),
+    steps: steps.cut(additions, withdrawals, at_risk, step_size),
     left_alone,
     warnings: warnings.find(Set.of(seen).difference(announced), before, after, withdrawals),
     opened: warnings.find_opened(withdrawals, after),
@@ -59,7 +59,7 @@ fn changeover_for(
 
   // The rest is proof.
   prove every route: Announcement { made.plan.lists(route) == announced.has(route) }
-  spec situation = Situation { made, holdings, published, additions, withdrawals, exposed }
+  spec situation = Situation { made, holdings, published, additions, withdrawals, at_risk }
   prove steps.have_distinct_tops(additions)
   proof situation.whole_plan_spares()
   proof situation.has_each_change()

@@ -1,4 +1,4 @@
-// What a changeover exposes: the routes whose verdicts it changes, and the prefixes that it opens.
+// Finds the seen routes whose verdicts a changeover changes, and the prefixes that it opens.
 
 import ./positions { Positions }
 import ./prefix { Prefix }
@@ -21,7 +21,7 @@ pub fn find(
 ) -> List<Warning> {
   claim every warning: Warning {
     result.has(warning)
-      == (watched.has(warning.route) and is_due(warning, first, last, withdrawals))
+      == (watched.has(warning.route) and is_accurate(warning, first, last, withdrawals))
   }
 
   claim are_in_order(result)
@@ -32,7 +32,7 @@ pub fn find(
   for at, route in in_order {
     invariant every warning: Warning {
       found.has(warning)
-        == (in_order[..at].has(warning.route) and is_due(warning, first, last, withdrawals))
+        == (in_order[..at].has(warning.route) and is_accurate(warning, first, last, withdrawals))
     }
 
     invariant are_in_order(found)
@@ -48,7 +48,8 @@ pub fn find(
   found
 }
 
-pub spec fn is_due(
+// The route's verdict changes, and the warning has the right three for it.
+pub spec fn is_accurate(
   warning: Warning,
   first: Validator,
   last: Validator,

@@ -11,9 +11,9 @@ proof fn uncovered_is_untouched(held: [Prefix], roas: [Authorization], route: An
 
 // This is what `steps.cut` needs to know of the additions.
 proof fn Situation.whole_plan_spares(self) {
-  claim steps.spare(@additions, @exposed)
+  claim steps.spare(@additions, @at_risk)
 
-  prove every route in @exposed { verdict_under(@additions, route) != :invalid } by {
+  prove every route in @at_risk { verdict_under(@additions, route) != :invalid } by {
     uncovered_is_untouched(@holdings, @made.plan.authorizations, route)
   }
 }
@@ -36,7 +36,7 @@ proof fn Situation.spared_just_when(self, count: Int) {
 
   spec plan = @made.plan
   spec added = @additions[..min(count, @additions.size)]
-  claim plan.is_spared(@published, @all()[..count]) == steps.spare(added, @exposed)
+  claim plan.is_spared(@published, @all()[..count]) == steps.spare(added, @at_risk)
 
   now = @after(count)
   @published_after(count)
@@ -78,7 +78,7 @@ proof fn Situation.steps_are_safe_and_small(self, step_size: Int) {
   spec made = @made
 
   require joined(made.steps) == @all()
-  require steps.end_when_spared(made.steps, @additions, @exposed, step_size)
+  require steps.end_when_spared(made.steps, @additions, @at_risk, step_size)
   require steps.are_full(made.steps, step_size), steps.are_unmixed(made.steps)
 
   claim made.is_safe(@published) and made.has_steps_of(step_size, @published)
@@ -103,7 +103,7 @@ proof fn Situation.steps_are_safe_and_small(self, step_size: Int) {
 
 proof fn Situation.spared_at_end_of_step(self, step_size: Int, n: Int) {
   require joined(@made.steps) == @all()
-  require steps.end_when_spared(@made.steps, @additions, @exposed, step_size)
+  require steps.end_when_spared(@made.steps, @additions, @at_risk, step_size)
   require 0 <= n < @made.steps.size, @made.steps[n].size > 0
   claim @made.plan.is_spared(@published, joined(@made.steps[..n + 1]))
 

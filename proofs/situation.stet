@@ -10,7 +10,7 @@ spec type Situation {
   published: List<Authorization>,
   additions: List<Authorization>,
   withdrawals: List<Authorization>,
-  exposed: List<Announcement>,
+  at_risk: List<Announcement>,
 }
   claim every roa in @made.plan.authorizations { is_held(@holdings, roa.prefix) }
   claim every route in @made.plan.uncovered { not is_held(@holdings, route.prefix) }
@@ -26,7 +26,7 @@ spec type Situation {
 
   claim changes.are_inner_first(@withdrawals)
   claim every route: Announcement {
-    @exposed.has(route)
+    @at_risk.has(route)
       == (@made.plan.lists(route) and verdict_under(@published, route) == :not_found)
   }
 

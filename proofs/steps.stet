@@ -30,13 +30,13 @@ proof fn withdrawals_end_when_spared(
   adding: [List<Change>],
   withdrawing: [List<Change>],
   additions: [Authorization],
-  exposed: [Announcement],
+  at_risk: [Announcement],
   step_size: Int,
 ) {
-  require end_when_spared(adding, additions, exposed, step_size)
-  require joined(adding).size == additions.size, spare(additions, exposed)
+  require end_when_spared(adding, additions, at_risk, step_size)
+  require joined(adding).size == additions.size, spare(additions, at_risk)
   require every step in withdrawing { step.size <= max(step_size, 1) }
-  claim end_when_spared(adding + withdrawing, additions, exposed, step_size)
+  claim end_when_spared(adding + withdrawing, additions, at_risk, step_size)
 
   spec all = adding + withdrawing
   prove every n in adding.size..all.size { joined(all[..n]).size >= additions.size }
