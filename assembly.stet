@@ -49,12 +49,14 @@ fn changeover_for(
   before = Validator.new(published)
   at_risk = before.not_found_among(announced)
   after = Validator.new(plan.authorizations + left_alone)
+
+  // The steps come last, so that they aren't in memory along with what finding the warnings takes.
   made = Changeover {
     plan,
-    steps: steps.cut(additions, withdrawals, at_risk, step_size),
     left_alone,
     warnings: warnings.find(Set.of(seen).difference(announced), before, after, withdrawals),
     opened: warnings.find_opened(withdrawals, after),
+    steps: steps.cut(additions, withdrawals, at_risk, step_size),
   }
 
   // The rest is proof.
