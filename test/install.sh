@@ -53,6 +53,26 @@ pub fn count_all(
 
   [plan.authorizations.size, found.steps.size, sized.steps.size]
 }
+
+pub data NoData { origin: Origin }
+
+// This is the lookup that README.md advises.
+pub fn count_steps(
+  holdings: [Prefix],
+  origins: [Origin],
+  table: Map<Origin, List<Prefix>>,
+  published: [Authorization],
+) -> Int {
+  found = roa.changeover(
+    holdings,
+    origins,
+    origin => table.get(origin) else fail NoData { origin },
+    published,
+    [],
+  )
+
+  found.steps.size
+}
 END
 
 cat > src/reading.stet <<'END'
@@ -84,6 +104,7 @@ fn main() {
   var table = Map<Origin, List<Prefix>>()
   table[1] = blocks
   Console.print("{planning.count_all(blocks, [1, 2], table, published, 2)}")
+  Console.print("{planning.count_steps(blocks, [1], table, published)}")
   Console.print(reading.describe("10.0.0.0/8"))
 }
 END
