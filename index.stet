@@ -54,6 +54,7 @@ pub fn Index.covering(self, wanted: Prefix) -> List<Prefix> {
 
   // No cover sorts after `wanted`, so the search has left none out.
   prove every i in last + 1..@entries.size { not @entries[i].block.covers(wanted) } by {
+    // A cover starts no later than what's inside it, and is no longer.
     prefix.cover_comes_first(@entries[i].block, wanted)
   }
 

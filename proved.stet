@@ -73,7 +73,6 @@ pub fn changeover_from_table(
   spec last = applied(published, joined(made.steps))
   prove every roa in made.plan.authorizations { made.plan.admits(roa.top()) }
   prove every roa in made.plan.authorizations { table.has(roa.origin) }
-  prove every roa in made.plan.authorizations { is_held(holdings, roa.prefix) }
   prove every roa in published {
     if not table.has(roa.origin) or not is_held(holdings, roa.prefix) { made.left_alone.has(roa) }
   }

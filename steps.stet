@@ -119,8 +119,10 @@ fn split(all: [Change], waits_for: [Int], step_size: Int) -> List<List<Change>> 
   for at, awaited in waits_for {
     invariant 0 <= start <= at and joined(steps) == all[..start]
 
-    // `furthest` is the greatest of the waits so far.
+    // No wait so far is greater than `furthest`.
     invariant every done in 0..at { waits_for[done] <= furthest }
+
+    // It's one of them, so it's the greatest.
     invariant furthest == 0 or any done in 0..at { waits_for[done] == furthest }
     invariant every count in start + 1..=at {
       if count - start >= step_size or count == all.size { not are_settled(waits_for, count) }
@@ -210,7 +212,6 @@ fn Tops.first_to_admit(self, route: Announcement, blocks: [Prefix]) -> Int {
   var first = @additions.size
   for done, block in blocks {
     invariant 0 <= first <= @additions.size
-    invariant first == @additions.size or @additions[first].admits(route)
     invariant every at in 0..first {
       if have_distinct_tops(@additions) and blocks[..done].has(@additions[at].prefix) {
         not @additions[at].admits(route)

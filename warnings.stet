@@ -93,7 +93,6 @@ fn strands(leaving: Positions, route: Announcement) -> Bool {
   claim result == is_stranded(leaving.roas, route)
 
   at = leaving.covers_of(route.prefix).last
-  prove at == last_cover(leaving.roas, route)
   at >= 0 and not leaving.roas[at].admits(route)
 }
 

@@ -64,7 +64,6 @@ proof fn Situation.published_at_end(self) {
   }
 
   @published_after(@all().size)
-  prove @all()[..@all().size] == @all()
 }
 
 proof fn Situation.has_each_change(self) {

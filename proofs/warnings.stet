@@ -123,6 +123,7 @@ proof fn Situation.warnings_are_complete(self, seen: [Announcement]) {
       }
     }
   } by {
+    // A route that's invalid at any point has that as its worst verdict.
     @finds_the_worst(route)
     before = verdict_under(@published, route)
     after = verdict_under(@at_end(), route)
@@ -160,6 +161,7 @@ proof fn Situation.openings_are_complete(self) {
   } by {
     prove every other in last { not other.prefix.covers(roa.prefix) } by {
       if other.prefix.covers(roa.prefix) {
+        // It would then cover the route too, which is not found.
         prefix.covering_is_transitive(other.prefix, roa.prefix, route.prefix)
       }
     }
