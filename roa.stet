@@ -130,6 +130,9 @@ pub data Changeover {
 // lead to it from `published`. An authorization that isn't in the plan is withdrawn only if its
 // origin is among `origins`, and all of its prefix is inside `holdings`. A route in `seen` may be a
 // hijack, so it can only cause a warning.
+//
+// A lookup that has no data for an origin has to fail, since an empty answer retires that origin
+// and withdraws its authorizations.
 pub fn changeover<E>(
   holdings: [Prefix],
   origins: [Origin],
